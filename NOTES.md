@@ -1,0 +1,13 @@
+# Notes
+
+## Open questions
+- **Is a removed disk's loss measured on the union, or at every depth?** The spec could mean either, so `loss` takes a depth, which is 1 (the union) unless another is given.
+- **Are disks that only touch one shape?** The spec doesn't say. Here they aren't: tangent disks get a loop each, and the gap in a ring of disks that only touch isn't a hole. Areas are the same either way.
+
+## Rules that must always hold
+1. Tangent, nested and identical circles are recognized exactly, however large the numbers are.
+2. The area at a depth is the true area of the ground that at least that many disks cover.
+3. Every boundary loop closes, and has its depth's ground on its left and shallower ground on its right.
+4. Area never grows as the required depth rises.
+5. A disk wholly inside another adds nothing to the union, but still counts toward deeper coverage.
+6. A disk's loss is what the area would shrink by if that disk alone were removed.
