@@ -1,0 +1,60 @@
+import math { pi }
+
+fn meeting(radius: Int, other: (Int, Int, Int), contact: Contact) -> Meeting {
+  Meeting {
+    circle: Circle { x: 0, y: 0, radius },
+    other: Circle { x: other.0, y: other.1, radius: other.2 },
+    contact,
+  }
+}
+
+fn order(a: Meeting, b: Meeting) -> Int { a.exact_offset().compare_angle(b.exact_offset()) }
+
+test "a walk enters the other disk on the right, and leaves it on the left" {
+  unit = each(1, 1_000_003, 1 << 60)
+  contact = each(Contact.enters, Contact.leaves)
+  offset = meeting(5 * unit, (6 * unit, 0, 5 * unit), contact).offset() / F64(unit)
+  expect (offset - Vector { x: 3.0, y: if contact == :enters { -4.0 } else { 4.0 } }).length()
+    < 5e-15
+}
+
+test "tangent circles touch on the line through their centers" {
+  expect meeting(2, (0, 5, 3), :touches).angle() == pi / 2.0
+  expect meeting(2, (0, 1, 1), :touches).angle() == pi / 2.0
+  expect meeting(2, (1, 0, 3), :touches).angle() == pi
+  expect meeting(2, (5, 0, 3), :touches).angle() == 0.0
+}
+
+test "points a hair from angle 0 fall at the right ends" {
+  huge = 1 << 60
+  expect meeting(huge, (huge, -2, 1), :leaves).angle() == tau
+  expect meeting(huge, (huge, -1, 1), :leaves).angle() == 0.0
+  expect meeting(huge, (huge, 2, 1), :enters).angle() < 1e-15
+}
+
+test "three circles through one point agree on it, and a miss by one doesn't" {
+  unit = each(1, 1 << 59)
+  through = meeting(5 * unit, (6 * unit, 0, 5 * unit), :leaves)
+  expect order(through, meeting(5 * unit, (0, 8 * unit, 5 * unit), :enters)) == 0
+  expect order(through, meeting(5 * unit, (6 * unit, 8 * unit, 5 * unit), :touches)) == 0
+  expect order(through, meeting(5 * unit, (0, 8 * unit, 5 * unit - 1), :enters)) == -1
+  expect order(through, meeting(5 * unit, (0, 8 * unit, 5 * unit + 1), :enters)) == 1
+}
+
+test "the exact order is the order of the angles, all the way around" {
+  var points = List<Meeting>()
+  for x in -4..=4 {
+    for y in -4..=4 {
+      if x == 0 and y == 0 { continue }
+      for contact in [Contact.enters, :leaves] { points.push(meeting(5, (x, y, 5), contact)) }
+    }
+  }
+
+  exact = points.map(point => (point.angle(), point.exact_offset()))
+  for (a_angle, a) in exact {
+    for (b_angle, b) in exact {
+      gap = a_angle - b_angle
+      expect a.compare_angle(b) == if gap.abs() < 1e-9 { 0 } else if gap < 0.0 { -1 } else { 1 }
+    }
+  }
+}
