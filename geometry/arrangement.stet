@@ -1,0 +1,215 @@
+// Splits each circle wherever another meets it, and counts the disks that cover each piece.
+
+import math { tau }
+import ./circle { Circle, relation }
+import ./grid { Grid }
+import ./meeting { Contact, Meeting, Vector, angle_doubt, mirrored }
+
+// A circle, and the indexes of the disks that it's the rim of. Identical disks share a rim.
+pub data Rim { circle: Circle, disks: List<Int> }
+
+// A point where edges end. However many rims pass through a point, it's one vertex. It's measured
+// from the center of `rim`, which is the smallest of them and so loses least to rounding.
+pub data Vertex {
+  rim: Int,
+  offset: Vector,
+  // Another rim through the point, and how `rim` meets it there. This defines the point exactly.
+  // It's none for a rim that meets no other, whose only vertex is at angle 0.
+  met: (Int, Contact)?,
+}
+
+// A piece of a rim that runs counterclockwise from one vertex to the next, so its disk is on its
+// left. The depths count the disks that cover the ground just outside it and just inside it.
+pub data Edge {
+  rim: Int,
+  from: Int,
+  to: Int,
+  start_angle: F64,
+  end_angle: F64,  // On a rim's last edge, this goes on past tau.
+  outer_depth: Int,
+  inner_depth: Int,
+}
+
+// The rims are in order of size, and the edges in order of rim and then of angle.
+pub type Arrangement {
+  pub readonly rims: List<Rim>,
+  pub readonly vertices: List<Vertex> = [],
+  pub readonly edges: List<Edge> = [],
+}
+
+// A place where a rim meets `other`. The smaller of the two is split first, and tells the larger
+// which vertex that is.
+data Mark { other: Int, contact: Contact, angle: F64, vertex: Int? }
+
+// A vertex of a rim. All the rim's marks up to `marks_end` are at this stop or an earlier one.
+data Stop { vertex: Int, angle: F64, marks_end: Int }
+
+pub fn Arrangement.new(circles: [Circle]) -> Arrangement {
+  var arrangement = Arrangement { rims: distinct_rims(circles) }
+  count = arrangement.rims.size
+  grid = Grid(arrangement.rims.map(rim => rim.circle))
+  var marks_by_rim = List.filled(count, List<Mark>()), last_entered_by = List.filled(count, -1)
+  for rim in 0..count {
+    var marks = replace(edit marks_by_rim[rim], [])
+    containers = arrangement.mark_larger_rims(rim, grid, edit marks)
+    stops = arrangement.add_vertices(rim, edit marks)
+    arrangement.tell_larger_rims(rim, marks, stops, edit marks_by_rim)
+
+    // A disk that the walk leaves before it enters covers the place where the walk starts.
+    var depth = containers.sum(other => arrangement.rims[other].disks.size)
+    for mark in marks {
+      if mark.contact == :enters { last_entered_by[mark.other] = rim }
+      if mark.contact == :leaves and last_entered_by[mark.other] != rim {
+        depth += arrangement.rims[mark.other].disks.size
+      }
+    }
+
+    arrangement.add_edges(rim, marks, stops, depth)
+  }
+
+  arrangement
+}
+
+// A circle with no radius covers no ground, so it has no rim.
+fn distinct_rims(circles: [Circle]) -> List<Rim> {
+  var order = List.filled_by(circles.size, disk => disk), rims = List<Rim>()
+  order.sort_by(disk => (circles[disk].radius, circles[disk].x, circles[disk].y))
+  for disk in order {
+    circle = circles[disk]
+    if circle.radius == 0 { continue }
+    if rims.last()?.circle != circle { rims.push(Rim { circle, disks: [] }) }
+    rims[rims.size - 1].disks.push(disk)
+  }
+
+  rims
+}
+
+pub fn Arrangement.meeting(self, rim: Int, other: Int, contact: Contact) -> Meeting {
+  Meeting { circle: @rims[rim].circle, other: @rims[other].circle, contact }
+}
+
+fn Arrangement.mark(self, rim: Int, other: Int, contact: Contact, vertex: Int? = none) -> Mark {
+  Mark { other, contact, angle: @meeting(rim, other, contact).angle(), vertex }
+}
+
+// Marks where later rims meet this one, and returns those that contain all of it.
+fn Arrangement.mark_larger_rims(self, rim: Int, grid: Grid, edit marks: List<Mark>) -> List<Int> {
+  circle = @rims[rim].circle
+  var containers = List<Int>()
+  grid.visit_larger_near(circle, other => {
+    if other <= rim { return }
+    match relation(circle, @rims[other].circle) {
+      :apart => {}
+      :tangent_outside => marks.push(@mark(rim, other, :touches))
+      :crossing => marks.extend([@mark(rim, other, :enters), @mark(rim, other, :leaves)])
+      :tangent_inside => {
+        marks.push(@mark(rim, other, :touches))
+        containers.push(other)
+      }
+      :nested => containers.push(other)
+      :identical => panic("identical disks share a rim")
+    }
+  })
+
+  containers
+}
+
+// Sorts a rim's marks by angle, and returns a stop for each different point among them.
+fn Arrangement.add_vertices(edit self, rim: Int, edit marks: [Mark]) -> List<Stop> {
+  if marks.is_empty() {
+    @vertices.push(Vertex {
+      rim,
+      offset: Vector { x: F64(@rims[rim].circle.radius), y: 0.0 },
+      met: none,
+    })
+
+    return [Stop { vertex: @vertices.size - 1, angle: 0.0, marks_end: 0 }]
+  }
+
+  marks.sort_by(mark => mark.angle)
+  var stops = List<Stop>(), start = 0
+  while start < marks.size {
+    var end = start + 1
+    while end < marks.size and marks[end].angle - marks[end - 1].angle <= angle_doubt { end += 1 }
+    if end - start == 1 {
+      stops.push(@stop_at(rim, marks[start..end], end))
+      start = end
+      continue
+    }
+
+    for size in @sort_exactly(rim, edit marks[start..end]) {
+      stops.push(@stop_at(rim, marks[start..start + size], start + size))
+      start += size
+    }
+  }
+
+  stops
+}
+
+// Sorts marks that floats can't tell apart, and returns how many are at each different point.
+fn Arrangement.sort_exactly(self, rim: Int, edit marks: [Mark]) -> List<Int> {
+  var located = marks.map(mark => (@meeting(rim, mark.other, mark.contact).exact_offset(), mark))
+  located.sort_with((a, b) => a.0.compare_angle(b.0) < 0)
+  var sizes = List<Int>()
+  for at, (point, mark) in located {
+    marks[at] = mark
+    if at == 0 or located[at - 1].0.compare_angle(point) != 0 { sizes.push(0) }
+    sizes[sizes.size - 1] += 1
+  }
+
+  sizes
+}
+
+// The smallest rim through a point meets all the others there. So if the point has a vertex yet,
+// one of these marks knows it.
+fn Arrangement.stop_at(edit self, rim: Int, together: [Mark], marks_end: Int) -> Stop {
+  first = together[0]
+  vertex = together.first_where(mark => mark.vertex is not none)?.vertex else {
+    offset = @meeting(rim, first.other, first.contact).offset()
+    @vertices.push(Vertex { rim, offset, met: (first.other, first.contact) })
+    @vertices.size - 1
+  }
+
+  Stop { vertex, angle: first.angle, marks_end }
+}
+
+fn Arrangement.tell_larger_rims(
+  self,
+  rim: Int,
+  marks: [Mark],
+  stops: [Stop],
+  edit marks_by_rim: [List<Mark>],
+) {
+  var start = 0
+  for stop in stops {
+    for mark in marks[start..stop.marks_end] {
+      if mark.other < rim { continue }
+      marks_by_rim[mark.other].push(@mark(mark.other, rim, mirrored(mark.contact), stop.vertex))
+    }
+
+    start = stop.marks_end
+  }
+}
+
+// Walks once around a rim, from a place that `start_depth` other disks cover.
+fn Arrangement.add_edges(edit self, rim: Int, marks: [Mark], stops: [Stop], start_depth: Int) {
+  var depth = start_depth, start = 0
+  for at, stop in stops {
+    for mark in marks[start..stop.marks_end] {
+      depth -= mark.contact.side * @rims[mark.other].disks.size
+    }
+
+    start = stop.marks_end
+    is_last = at == stops.size - 1
+    next = stops[if is_last { 0 } else { at + 1 }]
+    @edges.push(Edge {
+      rim,
+      from: stop.vertex,
+      to: next.vertex,
+      start_angle: stop.angle,
+      end_angle: if is_last { next.angle + tau } else { next.angle },
+      outer_depth: depth,
+      inner_depth: depth + @rims[rim].disks.size,
+    })
+  }
+}

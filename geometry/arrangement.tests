@@ -1,0 +1,56 @@
+import ./samples { circles, crowd, rosette }
+
+fn depths(triples: [(Int, Int, Int)]) -> List<(Int, Int)> {
+  Arrangement(circles(triples)).edges.map(edge => (edge.outer_depth, edge.inner_depth))
+}
+
+test "each piece of a rim knows how deep it lies" {
+  expect depths([(0, 0, 5)]) == [(0, 1)]
+  expect depths([(0, 0, 5), (0, 0, 5)]) == [(0, 2)]
+  expect depths([(0, 0, 5), (1, 0, 2)]) == [(1, 2), (0, 1)]
+  expect depths([(0, 0, 5), (3, 0, 2)]) == [(1, 2), (0, 1)]
+  expect depths([(0, 0, 5), (6, 0, 5)]) == [(0, 1), (1, 2), (1, 2), (0, 1)]
+  expect depths([(0, 0, 0)]) == []
+}
+
+test "circles through one point share a vertex, and a miss by one makes three" {
+  unit = each(1, 1 << 59)
+  miss = each(0, 1)
+  arrangement = Arrangement(circles([
+    (5 * unit, 0, 5 * unit),
+    (-3 * unit, 4 * unit, 5 * unit),
+    (-3 * unit, -4 * unit, 5 * unit + miss),
+  ]))
+
+  expect arrangement.vertices.size == if miss == 0 { 4 } else { 6 }
+}
+
+fn point_at(circle: Circle, angle: F64) -> Vector {
+  center(circle) + Vector { x: angle.cos(), y: angle.sin() } * F64(circle.radius)
+}
+
+fn center(circle: Circle) -> Vector { Vector { x: F64(circle.x), y: F64(circle.y) } }
+
+fn expect_sound(all: [Circle]) {
+  arrangement = Arrangement(all)
+  places =
+    arrangement.vertices.map(vertex => center(arrangement.rims[vertex.rim].circle) + vertex.offset)
+  for edge in arrangement.edges {
+    circle = arrangement.rims[edge.rim].circle
+    expect edge.end_angle - edge.start_angle > 1e-9
+    expect (point_at(circle, edge.start_angle) - places[edge.from]).length() < 1e-12
+    expect (point_at(circle, edge.end_angle) - places[edge.to]).length() < 1e-12
+
+    middle = point_at(circle, (edge.start_angle + edge.end_angle) / 2.0)
+    covering =
+      all.count(other => other != circle and (middle - center(other)).length() < F64(other.radius))
+    expect edge.outer_depth == covering
+    expect edge.inner_depth == covering + all.count(other => other == circle)
+  }
+}
+
+test "edges end at their vertices, and their depths are those of their middles" (seed: u64) {
+  expect_sound(crowd(seed))
+}
+
+test "that holds with many circles through one point" { expect_sound(rosette()) }

@@ -1,0 +1,32 @@
+// Circles for the tests to share.
+
+import random
+import ./circle { Circle }
+
+pub fn circles(triples: [(Int, Int, Int)]) -> List<Circle> {
+  triples.map(((x, y, radius)) => Circle { x, y, radius })
+}
+
+// Returns a few circles on a small board, where tangents, copies and shared points are common.
+pub fn crowd(seed: u64) -> List<Circle> {
+  var rng = random.new(seed)
+  width = 2 + rng.below(9)
+  largest = 1 + rng.below(6)
+  List.filled_by(1 + rng.below(14), _ => {
+    Circle { x: rng.below(width) - 3, y: rng.below(width) - 3, radius: 1 + rng.below(largest) }
+  })
+}
+
+// Returns circles that all pass through the origin, and are tangent there in groups.
+pub fn rosette() -> List<Circle> {
+  var all = List<Circle>()
+  for x in -10..=10 {
+    for y in -10..=10 {
+      for radius in [1, 5, 10] {
+        if x * x + y * y == radius * radius { all.push(Circle { x, y, radius }) }
+      }
+    }
+  }
+
+  all
+}
