@@ -114,3 +114,14 @@ fn ExactPoint.half(self) -> Int {
   y_sign = @y.sign()
   if y_sign > 0 or (y_sign == 0 and @x.sign() > 0) { 0 } else { 1 }
 }
+
+// Returns 1 if the point is left of the line from a's center to b's, -1 if it's right of it, and 0
+// if it's on it.
+pub fn Meeting.side_of(self, a: Circle, b: Circle) -> Int {
+  point = @exact_offset()
+  dx = Integer.from_i128(i128(b.x) - a.x)
+  dy = Integer.from_i128(i128(b.y) - a.y)
+  x = point.x.plus(Integer.from_i128(i128(@circle.x) - a.x).mul(point.denominator))
+  y = point.y.plus(Integer.from_i128(i128(@circle.y) - a.y).mul(point.denominator))
+  y.times(dx).compare(x.times(dy))
+}

@@ -58,3 +58,11 @@ test "the exact order is the order of the angles, all the way around" {
     }
   }
 }
+
+test "a point's side of a line is exact" {
+  unit = each(1, 1 << 59)
+  nudge = each(-1, 0, 1)
+  point = meeting(5 * unit, (6 * unit, 0, 5 * unit), :leaves)
+  from = Circle { x: -3 * unit, y: 0, radius: 1 }
+  expect point.side_of(from, Circle { x: 9 * unit, y: 8 * unit + nudge, radius: 1 }) == -nudge
+}

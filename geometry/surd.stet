@@ -32,6 +32,8 @@ pub fn Surd.compare(self, other: Surd) -> Int {
   left_sign * difference_of_squares.sign()
 }
 
+pub fn Surd.plus(self, term: Integer) -> Surd { Surd { ..self, whole: @whole.add(term) } }
+
 pub fn Surd.times(self, factor: Integer) -> Surd {
   Surd { ..self, whole: @whole.mul(factor), coefficient: @coefficient.mul(factor) }
 }

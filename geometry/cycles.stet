@@ -1,0 +1,130 @@
+// Joins the edges at each depth into closed loops, which have the covered ground on their left.
+
+import ./arrangement { Arrangement, Edge }
+import ./circle { relation }
+import ./meeting { angle_doubt }
+
+// Indexes of edges, each of which starts where the one before it ends. No vertex is passed twice.
+pub type Cycle = List<Int>
+
+// Returns, for each depth from 1 up, the edges that bound the ground that's at least that deep.
+// Each list is in order. An edge of identical disks is in several.
+pub fn edges_by_depth(arrangement: Arrangement) -> List<List<Int>> {
+  var layers = List<List<Int>>()
+  for index, edge in arrangement.edges {
+    layers.grow_to(edge.inner_depth, [])
+    for layer in edge.outer_depth..edge.inner_depth { layers[layer].push(index) }
+  }
+
+  layers
+}
+
+// Scratch space for tracing one layer after another.
+pub type Tracer {
+  // The edges of the layer that leave each vertex, as linked lists.
+  first_leaving: List<Int?>,
+  next_leaving: List<Int?>,
+  // Which edges of the layer aren't in a cycle or on the path yet.
+  is_waiting: List<Bool>,
+  // Where on the path each vertex is.
+  path_position: List<Int?>,
+}
+
+pub fn Tracer.new(arrangement: Arrangement) -> Tracer {
+  Tracer {
+    first_leaving: List.filled(arrangement.vertices.size, none),
+    next_leaving: List.filled(arrangement.edges.size, none),
+    is_waiting: List.filled(arrangement.edges.size, false),
+    path_position: List.filled(arrangement.vertices.size, none),
+  }
+}
+
+// Joins one of `edges_by_depth`'s lists into cycles.
+pub fn Tracer.trace(edit self, arrangement: Arrangement, layer: [Int]) -> List<Cycle> {
+  edges = arrangement.edges
+  for edge in layer {
+    @next_leaving[edge] = replace(edit @first_leaving[edges[edge].from], edge)
+    @is_waiting[edge] = true
+  }
+
+  var cycles = List<Cycle>(), path = List<Int>()
+  for start in layer {
+    var edge = start
+    while @is_waiting[edge] {
+      @is_waiting[edge] = false
+      @path_position[edges[edge].from] = path.size
+      path.push(edge)
+
+      // A boundary can touch itself, as where a hole is pinched against the outside. So a cycle is
+      // cut off whenever the path gets back to any of its vertices, and not only its first.
+      if @path_position[edges[edge].to] is some(position) {
+        cycle = path.split_off(position)
+        for passed in cycle { @path_position[edges[passed].from] = none }
+        cycles.push(cycle)
+      }
+
+      edge = @successor(arrangement, edges[edge])
+    }
+
+    if not path.is_empty() { panic("every boundary closes") }
+  }
+
+  for edge in layer { @first_leaving[edges[edge].from] = none }
+  cycles
+}
+
+// Where several edges leave a vertex, the sharpest left turn stays with the same piece of ground.
+fn Tracer.successor(self, arrangement: Arrangement, arriving: Edge) -> Int {
+  var best = @first_leaving[arriving.to] else panic("a boundary leaves each vertex that it reaches")
+  var next = @next_leaving[best]
+  while next is some(candidate) {
+    if is_further_left(
+      arrangement,
+      arriving,
+      arrangement.edges[candidate],
+      arrangement.edges[best],
+    ) {
+      best = candidate
+    }
+
+    next = @next_leaving[candidate]
+  }
+
+  best
+}
+
+// A change from one rim to another, in order from right to left. Turning back onto a disk that's
+// tangent from outside goes around the gap between them, so it's the sharpest right turn.
+type Turn = back | right | straight | left
+
+fn is_further_left(arrangement: Arrangement, arriving: Edge, a: Edge, b: Edge) -> Bool {
+  onto_a = turn(arrangement, arriving.rim, arriving.end_angle, a)
+  onto_b = turn(arrangement, arriving.rim, arriving.end_angle, b)
+  if onto_a != onto_b { return Int(onto_a) > Int(onto_b) }
+
+  // Of two edges that set off the same way, the smaller circle's bends further left.
+  between = turn(arrangement, b.rim, b.start_angle, a)
+  between == :left or (between == :straight and a.rim < b.rim)
+}
+
+// Returns the turn from a rim onto an edge that starts at `angle` on that rim.
+fn turn(arrangement: Arrangement, rim: Int, angle: F64, onto: Edge) -> Turn {
+  sine = (onto.start_angle - angle).sin()
+  if sine.abs() > angle_doubt {
+    return if sine > 0.0 { :left } else { :right }
+  }
+
+  from_circle = arrangement.rims[rim].circle
+  onto_circle = arrangement.rims[onto.rim].circle
+  match relation(from_circle, onto_circle) {
+    :identical | :tangent_inside => :straight
+    :tangent_outside => :back
+    :crossing => {
+      vertex = arrangement.vertices[onto.from]
+      (other, contact) = vertex.met else panic("rims that cross have met")
+      side = arrangement.meeting(vertex.rim, other, contact).side_of(from_circle, onto_circle)
+      if side > 0 { :left } else { :right }
+    }
+    :apart | :nested => panic("rims that share a vertex meet")
+  }
+}
