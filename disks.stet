@@ -2,7 +2,11 @@
 
 pub module
 
+import math
+import ./geometry/area
+import ./geometry/arrangement { Arrangement }
 import ./geometry/circle { Circle }
+import ./geometry/cycles { Tracer }
 
 // Any Int that isn't negative. `Radius.of(n)` checks a number that comes from outside.
 pub type Radius = circle.Radius
@@ -23,3 +27,69 @@ pub fn Disk.relation_to(self, other: Disk) -> Relation {
 }
 
 fn Disk.rim(self) -> Circle { Circle { x: @x, y: @y, radius: @radius } }
+
+// How many disks have to cover a place for it to count. Depth 1 is the union.
+pub type Depth = Int where it >= 1
+
+// Two disks had this label, so an answer couldn't say which of them it meant.
+pub data DuplicateLabel { label: Text }
+
+DuplicateLabel is Shown {
+  fn text(self) -> Text { "more than one disk is labeled {@label}" }
+}
+
+// What a set of disks covers. `cover` makes one.
+pub type Coverage { areas: List<F64> }
+  claim never_grows(@areas)
+
+spec fn never_grows(areas: [F64]) -> Bool {
+  every deep in 0..areas.size {
+    areas[deep] >= 0.0 and every shallow in 0..deep { areas[shallow] >= areas[deep] }
+  }
+}
+
+// Works out what the disks cover. Each needs a label of its own.
+pub fn cover(disks: [Disk]) -> Coverage fails DuplicateLabel {
+  var labels = Set<Text>()
+  for disk in disks {
+    if labels.has(disk.label) { fail DuplicateLabel { label: disk.label } }
+    labels.add(disk.label)
+  }
+
+  arrangement = Arrangement(disks.map(disk => disk.rim()))
+  var tracer = Tracer(arrangement)
+  measured = cycles.edges_by_depth(arrangement).map(layer => {
+    math.exact_sum(tracer.trace(arrangement, layer).map(cycle => area.enclosed(arrangement, cycle)))
+  })
+
+  Coverage { areas: in_depth_order(measured) }
+}
+
+// Two depths can have areas so close that rounding puts them the wrong way around. The shallower
+// one then gets the deeper one's area, which is no further from the truth than the rounding was.
+fn in_depth_order(measured: [F64]) -> List<F64> {
+  claim never_grows(result) and result.size == measured.size
+
+  var areas = List.filled(measured.size, 0.0), deeper = 0.0
+  for layer in reverse 0..measured.size {
+    if not measured[layer] > 0.0 { panic("the ground inside a boundary has an area") }
+    if measured[layer] > deeper { deeper = measured[layer] }
+    areas[layer] = deeper
+  }
+
+  areas
+}
+
+// Returns the most disks that cover any patch of ground. Disks that only touch don't share a patch.
+pub fn Coverage.max_depth(self) -> Size { @areas.size }
+
+// Returns the area that's covered by at least `depth` disks.
+pub fn Coverage.area(self, depth: Depth = 1) -> F64 {
+  if depth > @max_depth() { 0.0 } else { @areas[depth - 1] }
+}
+
+pub proof fn area_never_grows(coverage: Coverage, shallow: Depth, deep: Depth) {
+  require shallow <= deep
+
+  claim coverage.area(shallow) >= coverage.area(deep) >= 0.0
+}

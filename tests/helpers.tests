@@ -1,0 +1,19 @@
+import disks { Coverage, Disk }
+import ../geometry/circle { Circle }
+import ../geometry/samples { circles }
+
+// Labels each disk with its index.
+pub fn labeled(all: [Circle]) -> List<Disk> {
+  List.filled_by(all.size, at => Disk {
+    label: "{at}",
+    x: all[at].x,
+    y: all[at].y,
+    radius: all[at].radius,
+  })
+}
+
+pub fn cover(triples: [(Int, Int, Int)]) -> Coverage { disks.cover(labeled(circles(triples))) }
+
+pub fn is_close(found: F64, wanted: F64, tolerance: F64 = 1e-13) -> Bool {
+  (found - wanted).abs() <= tolerance * wanted.abs()
+}
