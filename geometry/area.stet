@@ -3,21 +3,49 @@
 
 import ./arrangement { Arrangement, Edge }
 import ./meeting { Vector }
+import ./precise
 
-// Returns the area on the left of a cycle, which is negative if the cycle goes around a hole.
+// An area is measured again in big integers if floats could be off by more than this much of it.
+const tolerance = 1e-9
+
+// The most that one float operation rounds by, as a part of its result.
+const rounding = F64.epsilon() / 2.0
+
+// Returns the area on the left of a cycle, which is negative if the cycle goes around a hole. It's
+// within `tolerance` of the truth however thin the shape is, so its sign can be relied on.
 pub fn enclosed(arrangement: Arrangement, cycle: [Int]) -> F64 {
   // Measuring from a vertex keeps the terms small, wherever the disks are.
   origin = arrangement.edges[cycle[0]].from
-  var area = 0.0
+  var area = 0.0, error = 0.0
   for index in cycle {
-    edge = arrangement.edges[index]
-    chord = between(arrangement, edge.from, edge.to)
-    radius = F64(arrangement.rims[edge.rim].circle.radius)
-    segment = radius * radius * angle_less_sine(sweep(edge, radius, chord.length())) / 2.0
-    area += between(arrangement, origin, edge.from).cross(chord) / 2.0 + segment
+    (term, term_error) = swept_from(arrangement, origin, arrangement.edges[index])
+    area += term
+    error += term_error + rounding * area.abs()
   }
 
-  area
+  if error < tolerance * area.abs() { area } else { precise.enclosed(arrangement, cycle) }
+}
+
+// Returns the signed area that a line from `origin` sweeps as its other end follows the edge, and a
+// limit on how much the edge adds to a whole boundary's error.
+fn swept_from(arrangement: Arrangement, origin: Int, edge: Edge) -> (F64, F64) {
+  lever = between(arrangement, origin, edge.from)
+  chord = between(arrangement, edge.from, edge.to)
+  length = chord.length()
+  radius = F64(arrangement.rims[edge.rim].circle.radius)
+  segment = radius * radius * angle_less_sine(sweep(edge, radius, length)) / 2.0
+
+  // A misplaced vertex is misplaced alike for both its edges, so it only moves the area by a strip
+  // along them. It's the rounding of the chord itself that grows with the lever.
+  reach = offset_size(arrangement, edge.from) + offset_size(arrangement, edge.to)
+  drift = 16.0 * rounding * (reach + offset_size(arrangement, origin))
+  lever_error = lever.length() * rounding * (reach + 3.0 * length)
+  error = drift * (length + drift) + lever_error + 512.0 * rounding * segment
+  (lever.cross(chord) / 2.0 + segment, error)
+}
+
+fn offset_size(arrangement: Arrangement, vertex: Int) -> F64 {
+  F64(arrangement.rims[arrangement.vertices[vertex].rim].circle.radius)
 }
 
 // Returns the vector from one vertex to another.

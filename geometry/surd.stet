@@ -38,6 +38,12 @@ pub fn Surd.times(self, factor: Integer) -> Surd {
   Surd { ..self, whole: @whole.mul(factor), coefficient: @coefficient.mul(factor) }
 }
 
+// Returns the number times 2^bits, to within 1.
+pub fn Surd.scaled(self, bits: Size) -> Integer {
+  root = @root_squared().magnitude.shl(2 * bits).sqrt().to_integer()
+  @whole.shl(bits).add(root.mul_int(@root_sign()))
+}
+
 fn Surd.root_sign(self) -> Int {
   if @radicand.is_zero() { 0 } else { @coefficient.sign() }
 }

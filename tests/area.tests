@@ -53,3 +53,32 @@ test "areas agree with the model" (seed: u64) { expect_true_areas(crowd(seed)) }
 test "areas agree with the model for many circles through one point" {
   expect_true_areas(rosette())
 }
+
+test "a thin lens is measured in proportion to its own size" {
+  // The disks overlap by 1, so the lens is two parabolic caps, to within a part in `unit`.
+  unit = each(1 << 40, 1 << 50, 1 << 60)
+  coverage = cover([(0, 0, 2 * unit), (3 * unit, 4 * unit, 3 * unit + 1)])
+  expect is_close(coverage.area(2), 4.0 / 3.0 * (2.4 * F64(unit)).sqrt(), 1e-9)
+}
+
+test "a small triangle between huge disks is measured as well as any" {
+  // Near the origin, these are the half planes x >= 0, y >= 0 and 3x + 4y <= 60.
+  unit = each(1 << 45, 1 << 60)
+  coverage = cover([(unit, 0, unit), (0, unit, unit), (-3 * unit, -4 * unit, 5 * unit + 12)])
+  expect is_close(coverage.area(3), 150.0, 1e-9)
+}
+
+test "a huge disk cuts a small one in half" {
+  most = Int.max_value()
+  expect is_close(cover([(most, 0, most), (0, 0, 1)]).area(2), pi / 2.0)
+}
+
+test "area doesn't grow with depth, even where the disks differ by less than rounding" (seed: u64) {
+  all = crowd(seed).map(circle => Circle { ..circle, radius: circle.radius + (1 << 60) })
+  coverage = disks.cover(labeled(all))
+  expect coverage.max_depth() == all.size
+  for depth in 1..=all.size {
+    expect coverage.area(depth) >= coverage.area(depth + 1)
+    expect is_close(coverage.area(depth), pi * F64(1 << 60) * F64(1 << 60))
+  }
+}
