@@ -7,6 +7,7 @@ import ./geometry/area
 import ./geometry/arrangement { Arrangement }
 import ./geometry/circle { Circle }
 import ./geometry/cycles { Tracer }
+import ./geometry/loss
 
 // Any Int that isn't negative. `Radius.of(n)` checks a number that comes from outside.
 pub type Radius = circle.Radius
@@ -39,7 +40,14 @@ DuplicateLabel is Shown {
 }
 
 // What a set of disks covers. `cover` makes one.
-pub type Coverage { areas: List<F64> }
+pub type Coverage {
+  arrangement: Arrangement,
+  // The rim of each label's disk, which is none if the disk has no radius.
+  rims: Map<Text, Int?>,
+  // These have an item for each depth, from 1 up.
+  layers: List<List<Int>>,
+  areas: List<F64>,
+}
   claim never_grows(@areas)
 
 spec fn never_grows(areas: [F64]) -> Bool {
@@ -50,19 +58,24 @@ spec fn never_grows(areas: [F64]) -> Bool {
 
 // Works out what the disks cover. Each needs a label of its own.
 pub fn cover(disks: [Disk]) -> Coverage fails DuplicateLabel {
-  var labels = Set<Text>()
+  var rims = Map<Text, Int?>()
   for disk in disks {
-    if labels.has(disk.label) { fail DuplicateLabel { label: disk.label } }
-    labels.add(disk.label)
+    if rims.has(disk.label) { fail DuplicateLabel { label: disk.label } }
+    rims[disk.label] = none
   }
 
   arrangement = Arrangement(disks.map(disk => disk.rim()))
+  for index, rim in arrangement.rims {
+    for disk in rim.disks { rims[disks[disk].label] = index }
+  }
+
+  layers = cycles.edges_by_depth(arrangement)
   var tracer = Tracer(arrangement)
-  measured = cycles.edges_by_depth(arrangement).map(layer => {
+  measured = layers.map(layer => {
     math.exact_sum(tracer.trace(arrangement, layer).map(cycle => area.enclosed(arrangement, cycle)))
   })
 
-  Coverage { areas: in_depth_order(measured) }
+  Coverage { arrangement, rims, layers, areas: in_depth_order(measured) }
 }
 
 // Two depths can have areas so close that rounding puts them the wrong way around. The shallower
@@ -86,6 +99,13 @@ pub fn Coverage.max_depth(self) -> Size { @areas.size }
 // Returns the area that's covered by at least `depth` disks.
 pub fn Coverage.area(self, depth: Depth = 1) -> F64 {
   if depth > @max_depth() { 0.0 } else { @areas[depth - 1] }
+}
+
+// Returns how much `area(depth)` would shrink if this disk alone were removed, or none if no disk
+// has the label. It's exactly 0 if the other disks make up for it.
+pub fn Coverage.loss(self, label: Str, depth: Depth = 1) -> F64? {
+  rim = (try @rims.get(label)) else return 0.0
+  loss.loss(@arrangement, @layers, rim, depth)
 }
 
 pub proof fn area_never_grows(coverage: Coverage, shallow: Depth, deep: Depth) {

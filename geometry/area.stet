@@ -11,19 +11,26 @@ const tolerance = 1e-9
 // The most that one float operation rounds by, as a part of its result.
 const rounding = F64.epsilon() / 2.0
 
-// Returns the area on the left of a cycle, which is negative if the cycle goes around a hole. It's
-// within `tolerance` of the truth however thin the shape is, so its sign can be relied on.
-pub fn enclosed(arrangement: Arrangement, cycle: [Int]) -> F64 {
+// Returns the area on the left of a closed boundary, which follows some edges forward and others
+// backward. It's negative if the boundary goes around a hole. It's within `tolerance` of the truth
+// however thin the shape is, so its sign can be relied on.
+pub fn enclosed(arrangement: Arrangement, forward: [Int], backward: [Int] = []) -> F64 {
   // Measuring from a vertex keeps the terms small, wherever the disks are.
-  origin = arrangement.edges[cycle[0]].from
+  origin = arrangement.edges[forward.first() else backward.first() else return 0.0].from
   var area = 0.0, error = 0.0
-  for index in cycle {
-    (term, term_error) = swept_from(arrangement, origin, arrangement.edges[index])
-    area += term
-    error += term_error + rounding * area.abs()
+  for (edges, direction) in [(forward, 1.0), (backward, -1.0)] {
+    for index in edges {
+      (term, term_error) = swept_from(arrangement, origin, arrangement.edges[index])
+      area += direction * term
+      error += term_error + rounding * area.abs()
+    }
   }
 
-  if error < tolerance * area.abs() { area } else { precise.enclosed(arrangement, cycle) }
+  if error < tolerance * area.abs() {
+    area
+  } else {
+    precise.enclosed(arrangement, forward, backward)
+  }
 }
 
 // Returns the signed area that a line from `origin` sweeps as its other end follows the edge, and a

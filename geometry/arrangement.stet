@@ -6,7 +6,11 @@ import ./grid { Grid }
 import ./meeting { Contact, Meeting, Vector, angle_doubt, mirrored }
 
 // A circle, and the indexes of the disks that it's the rim of. Identical disks share a rim.
-pub data Rim { circle: Circle, disks: List<Int> }
+// `covered` has every edge that lies in its disk, including its own.
+pub data Rim { circle: Circle, disks: List<Int> = [], covered: List<Span> = [] }
+
+// The indexes from..to.
+pub data Span { from: Int, to: Int }
 
 // A point where edges end. However many rims pass through a point, it's one vertex. It's measured
 // from the center of `rim`, which is the smallest of them and so loses least to rounding.
@@ -41,29 +45,20 @@ pub type Arrangement {
 // which vertex that is.
 data Mark { other: Int, contact: Contact, angle: F64, vertex: Int? }
 
-// A vertex of a rim. All the rim's marks up to `marks_end` are at this stop or an earlier one.
-data Stop { vertex: Int, angle: F64, marks_end: Int }
+// A vertex of a rim, and which of the rim's marks are there.
+data Stop { vertex: Int, angle: F64, marks: Span }
 
 pub fn Arrangement.new(circles: [Circle]) -> Arrangement {
   var arrangement = Arrangement { rims: distinct_rims(circles) }
   count = arrangement.rims.size
   grid = Grid(arrangement.rims.map(rim => rim.circle))
-  var marks_by_rim = List.filled(count, List<Mark>()), last_entered_by = List.filled(count, -1)
+  var marks_by_rim = List.filled(count, List<Mark>()), entered_at = List.filled(count, -1)
   for rim in 0..count {
     var marks = replace(edit marks_by_rim[rim], [])
     containers = arrangement.mark_larger_rims(rim, grid, edit marks)
     stops = arrangement.add_vertices(rim, edit marks)
     arrangement.tell_larger_rims(rim, marks, stops, edit marks_by_rim)
-
-    // A disk that the walk leaves before it enters covers the place where the walk starts.
-    var depth = containers.sum(other => arrangement.rims[other].disks.size)
-    for mark in marks {
-      if mark.contact == :enters { last_entered_by[mark.other] = rim }
-      if mark.contact == :leaves and last_entered_by[mark.other] != rim {
-        depth += arrangement.rims[mark.other].disks.size
-      }
-    }
-
+    depth = arrangement.note_covers(rim, marks, stops, containers, edit entered_at)
     arrangement.add_edges(rim, marks, stops, depth)
   }
 
@@ -77,7 +72,7 @@ fn distinct_rims(circles: [Circle]) -> List<Rim> {
   for disk in order {
     circle = circles[disk]
     if circle.radius == 0 { continue }
-    if rims.last()?.circle != circle { rims.push(Rim { circle, disks: [] }) }
+    if rims.last()?.circle != circle { rims.push(Rim { circle }) }
     rims[rims.size - 1].disks.push(disk)
   }
 
@@ -123,7 +118,7 @@ fn Arrangement.add_vertices(edit self, rim: Int, edit marks: [Mark]) -> List<Sto
       met: none,
     })
 
-    return [Stop { vertex: @vertices.size - 1, angle: 0.0, marks_end: 0 }]
+    return [Stop { vertex: @vertices.size - 1, angle: 0.0, marks: Span { from: 0, to: 0 } }]
   }
 
   marks.sort_by(mark => mark.angle)
@@ -132,13 +127,13 @@ fn Arrangement.add_vertices(edit self, rim: Int, edit marks: [Mark]) -> List<Sto
     var end = start + 1
     while end < marks.size and marks[end].angle - marks[end - 1].angle <= angle_doubt { end += 1 }
     if end - start == 1 {
-      stops.push(@stop_at(rim, marks[start..end], end))
+      stops.push(@stop_at(rim, marks, Span { from: start, to: end }))
       start = end
       continue
     }
 
     for size in @sort_exactly(rim, edit marks[start..end]) {
-      stops.push(@stop_at(rim, marks[start..start + size], start + size))
+      stops.push(@stop_at(rim, marks, Span { from: start, to: start + size }))
       start += size
     }
   }
@@ -162,7 +157,8 @@ fn Arrangement.sort_exactly(self, rim: Int, edit marks: [Mark]) -> List<Int> {
 
 // The smallest rim through a point meets all the others there. So if the point has a vertex yet,
 // one of these marks knows it.
-fn Arrangement.stop_at(edit self, rim: Int, together: [Mark], marks_end: Int) -> Stop {
+fn Arrangement.stop_at(edit self, rim: Int, marks: [Mark], span: Span) -> Stop {
+  together = marks[span.from..span.to]
   first = together[0]
   vertex = together.first_where(mark => mark.vertex is not none)?.vertex else {
     offset = @meeting(rim, first.other, first.contact).offset()
@@ -170,7 +166,7 @@ fn Arrangement.stop_at(edit self, rim: Int, together: [Mark], marks_end: Int) ->
     @vertices.size - 1
   }
 
-  Stop { vertex, angle: first.angle, marks_end }
+  Stop { vertex, angle: first.angle, marks: span }
 }
 
 fn Arrangement.tell_larger_rims(
@@ -180,26 +176,61 @@ fn Arrangement.tell_larger_rims(
   stops: [Stop],
   edit marks_by_rim: [List<Mark>],
 ) {
-  var start = 0
   for stop in stops {
-    for mark in marks[start..stop.marks_end] {
+    for mark in marks[stop.marks.from..stop.marks.to] {
       if mark.other < rim { continue }
       marks_by_rim[mark.other].push(@mark(mark.other, rim, mirrored(mark.contact), stop.vertex))
     }
-
-    start = stop.marks_end
   }
+}
+
+// Tells each disk which of the rim's edges, which are about to be added, lie in it. Returns how
+// many other disks cover the place where a walk around the rim starts. `entered_at` keeps the edge
+// at which each disk was last entered, by this rim or an earlier one.
+fn Arrangement.note_covers(
+  edit self,
+  rim: Int,
+  marks: [Mark],
+  stops: [Stop],
+  containers: [Int],
+  edit entered_at: [Int],
+) -> Int {
+  whole = Span { from: @edges.size, to: @edges.size + stops.size }
+  @rims[rim].covered.push(whole)
+  for other in containers { @rims[other].covered.push(whole) }
+
+  var around_start = List<Int>()
+  for at, stop in stops {
+    edge = whole.from + at
+    for mark in marks[stop.marks.from..stop.marks.to] {
+      if mark.contact == :enters { entered_at[mark.other] = edge }
+      if mark.contact != :leaves { continue }
+
+      // If the walk leaves a disk that it hasn't entered, it started in that disk.
+      if entered_at[mark.other] < whole.from { around_start.push(mark.other) }
+      @rims[mark.other].covered.push(Span {
+        from: max(entered_at[mark.other], whole.from),
+        to: edge,
+      })
+    }
+  }
+
+  for other in around_start {
+    @rims[other].covered.push(Span { from: entered_at[other], to: whole.to })
+  }
+
+  containers.sum(other => @rims[other].disks.size)
+    + around_start.sum(other => @rims[other].disks.size)
 }
 
 // Walks once around a rim, from a place that `start_depth` other disks cover.
 fn Arrangement.add_edges(edit self, rim: Int, marks: [Mark], stops: [Stop], start_depth: Int) {
-  var depth = start_depth, start = 0
+  var depth = start_depth
   for at, stop in stops {
-    for mark in marks[start..stop.marks_end] {
+    for mark in marks[stop.marks.from..stop.marks.to] {
       depth -= mark.contact.side * @rims[mark.other].disks.size
     }
 
-    start = stop.marks_end
     is_last = at == stops.size - 1
     next = stops[if is_last { 0 } else { at + 1 }]
     @edges.push(Edge {

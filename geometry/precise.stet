@@ -3,7 +3,7 @@
 
 import big { Integer }
 import math { pi }
-import ./arrangement { Arrangement, Edge }
+import ./arrangement { Arrangement }
 import ./circle { square }
 
 // An edge's term is off by less than 2^noise_bits in its last place: its angle by less than 2^18,
@@ -13,15 +13,14 @@ const noise_bits = 144
 // The last of these resolves any area that an F64 can hold.
 const precisions = [256, 512, 2048]
 
-// Returns the area on the left of a cycle, as a float that's right to its last place or so.
-pub fn enclosed(arrangement: Arrangement, cycle: [Int]) -> F64 {
+// Returns what `area.enclosed` does, as a float that's right to its last place or so.
+pub fn enclosed(arrangement: Arrangement, forward: [Int], backward: [Int] = []) -> F64 {
   for bits in precisions {
     var doubled = Integer.from_int(0)
-    for edge in cycle {
-      doubled = doubled.add(doubled_term(arrangement, arrangement.edges[edge], bits))
-    }
-
-    if doubled.magnitude.bit_length() > noise_bits + cycle.size.bit_width() + 53 {
+    for edge in forward { doubled = doubled.add(doubled_term(arrangement, edge, bits)) }
+    for edge in backward { doubled = doubled.sub(doubled_term(arrangement, edge, bits)) }
+    all_noise_bits = noise_bits + (forward.size + backward.size).bit_width()
+    if doubled.magnitude.bit_length() > all_noise_bits + 53 {
       return doubled.divide_to_float(one(bits + 1)) else panic("an area fits in an F64")
     }
   }
@@ -31,7 +30,8 @@ pub fn enclosed(arrangement: Arrangement, cycle: [Int]) -> F64 {
 
 // Returns the integral of x dy - y dx along the edge. By Green's theorem, these add up to twice the
 // area.
-fn doubled_term(arrangement: Arrangement, edge: Edge, bits: Size) -> Integer {
+fn doubled_term(arrangement: Arrangement, index: Int, bits: Size) -> Integer {
+  edge = arrangement.edges[index]
   circle = arrangement.rims[edge.rim].circle
   radius_squared = square(circle.radius)
   if edge.from == edge.to { return radius_squared.mul(quarter_turn(bits)).mul_int(4) }
