@@ -2,11 +2,13 @@
 
 pub module
 
-import math
+part outline
+
+import math { exact_sum, sum_of, tau }
 import ./geometry/area
 import ./geometry/arrangement { Arrangement }
 import ./geometry/circle { Circle }
-import ./geometry/cycles { Tracer }
+import ./geometry/cycles { Cycle, Tracer }
 import ./geometry/loss
 
 // Any Int that isn't negative. `Radius.of(n)` checks a number that comes from outside.
@@ -41,14 +43,19 @@ DuplicateLabel is Shown {
 
 // What a set of disks covers. `cover` makes one.
 pub type Coverage {
+  disks: List<Disk>,
   arrangement: Arrangement,
   // The rim of each label's disk, which is none if the disk has no radius.
   rims: Map<Text, Int?>,
   // These have an item for each depth, from 1 up.
   layers: List<List<Int>>,
+  boundaries: List<List<Boundary>>,
   areas: List<F64>,
 }
   claim never_grows(@areas)
+
+// The area is negative for a hole.
+data Boundary { cycle: Cycle, area: F64 }
 
 spec fn never_grows(areas: [F64]) -> Bool {
   every deep in 0..areas.size {
@@ -71,11 +78,13 @@ pub fn cover(disks: [Disk]) -> Coverage fails DuplicateLabel {
 
   layers = cycles.edges_by_depth(arrangement)
   var tracer = Tracer(arrangement)
-  measured = layers.map(layer => {
-    math.exact_sum(tracer.trace(arrangement, layer).map(cycle => area.enclosed(arrangement, cycle)))
+  boundaries = layers.map(layer => {
+    tracer.trace(arrangement, layer)
+      .map(cycle => Boundary { cycle, area: area.enclosed(arrangement, cycle) })
   })
 
-  Coverage { arrangement, rims, layers, areas: in_depth_order(measured) }
+  measured = boundaries.map(layer => exact_sum(layer.map(boundary => boundary.area)))
+  Coverage { disks, arrangement, rims, layers, boundaries, areas: in_depth_order(measured) }
 }
 
 // Two depths can have areas so close that rounding puts them the wrong way around. The shallower

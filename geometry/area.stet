@@ -64,6 +64,12 @@ fn between(arrangement: Arrangement, from: Int, to: Int) -> Vector {
   Vector { x: F64(i128(b.x) - a.x), y: F64(i128(b.y) - a.y) } + (end.offset - start.offset)
 }
 
+// Returns the angle that an edge turns through.
+pub fn sweep_of(arrangement: Arrangement, edge: Edge) -> F64 {
+  radius = F64(arrangement.rims[edge.rim].circle.radius)
+  sweep(edge, radius, between(arrangement, edge.from, edge.to).length())
+}
+
 // A short edge's chord gives its angle more precisely than the difference of two angles does.
 fn sweep(edge: Edge, radius: F64, chord: F64) -> F64 {
   difference = edge.end_angle - edge.start_angle

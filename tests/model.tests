@@ -97,3 +97,29 @@ pub fn area(all: [Cell], depth: Int) -> F64 {
 
   total
 }
+
+// Counts the separate pieces of ground at a depth. Pieces that share only a point are separate.
+pub fn piece_count(all: [Cell], depth: Int) -> Int {
+  var unreached = all.filter(cell => cell.disks.size >= depth), count = 0
+  while unreached.pop() is some(first) {
+    count += 1
+    var frontier: List<Cell> = [first]
+    while frontier.pop() is some(cell) {
+      frontier.append(unreached.filter(other => adjoins(cell, other) or adjoins(other, cell)))
+      unreached.retain(other => not (adjoins(cell, other) or adjoins(other, cell)))
+    }
+  }
+
+  count
+}
+
+// Says whether b lies on top of a, or shares more than a point of a's right side.
+fn adjoins(a: Cell, b: Cell) -> Bool {
+  if a.left == b.left {
+    return a.ceiling.circle == b.floor.circle and a.ceiling.sign == b.floor.sign
+  }
+
+  if a.right != b.left { return false }
+  x = a.right
+  min(a.ceiling.height(x), b.ceiling.height(x)) - max(a.floor.height(x), b.floor.height(x)) > 1e-6
+}
