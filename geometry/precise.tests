@@ -1,11 +1,12 @@
 import ./area
+import ./circle { Circle }
 import ./cycles { Tracer, edges_by_depth }
-import ./samples { crowd }
+import ./samples { crowd, near_misses }
 
 expect quarter_turn(256).divide_to_float(one(255)) == pi
 
-test "big integers and floats agree on every cycle" (seed: u64) {
-  arrangement = Arrangement(crowd(seed).first_items(5))
+fn expect_agreement(circles: [Circle]) {
+  arrangement = Arrangement(circles)
   var tracer = Tracer(arrangement)
   for layer in edges_by_depth(arrangement) {
     for cycle in tracer.trace(arrangement, layer) {
@@ -13,4 +14,12 @@ test "big integers and floats agree on every cycle" (seed: u64) {
       expect (area.enclosed(arrangement, cycle) - wanted).abs() <= 1e-9 * wanted.abs()
     }
   }
+}
+
+test "big integers and floats agree on every cycle" (seed: u64) {
+  expect_agreement(crowd(seed).first_items(5))
+}
+
+test "floats are only trusted where they're right" (seed: u64) {
+  expect_agreement(near_misses(seed))
 }

@@ -30,3 +30,20 @@ pub fn rosette() -> List<Circle> {
 
   all
 }
+
+// Returns circles of very different sizes that all pass near one spot, where floats do worst.
+pub fn near_misses(seed: u64) -> List<Circle> {
+  var rng = random.new(seed)
+  top = rng.below(56)
+  spread = 1 << rng.below(top / 2 + 2)
+  List.filled_by(2 + rng.below(6), _ => {
+    (m, n) = (rng.below(9) - 4, 1 + rng.below(4))
+    unit = if rng.below(2) == 0 { 1 << top } else { 1 + rng.below(1 << rng.below(top + 1)) }
+    flip = 2 * rng.below(2) - 1
+    Circle {
+      x: flip * (m * m - n * n) * unit + rng.below(spread),
+      y: flip * 2 * m * n * unit + rng.below(spread),
+      radius: (m * m + n * n) * unit + rng.below(spread),
+    }
+  })
+}
