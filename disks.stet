@@ -65,8 +65,21 @@ spec fn never_grows(areas: [F64]) -> Bool {
 
 // Works out what the disks cover. Each needs a label of its own.
 pub fn cover(disks: [Disk]) -> Coverage fails DuplicateLabel {
+  claim succeeds == every at in 0..disks.size {
+    every earlier in 0..at { disks[earlier].label != disks[at].label }
+  }
+
   var rims = Map<Text, Int?>()
-  for disk in disks {
+  for at, disk in disks {
+    invariant every label, _ in rims {
+      any earlier in 0..at { disks[earlier].label == label }
+    }
+
+    invariant every done in 0..at {
+      rims.has(disks[done].label)
+        and every earlier in 0..done { disks[earlier].label != disks[done].label }
+    }
+
     if rims.has(disk.label) { fail DuplicateLabel { label: disk.label } }
     rims[disk.label] = none
   }
@@ -91,15 +104,33 @@ pub fn cover(disks: [Disk]) -> Coverage fails DuplicateLabel {
 // one then gets the deeper one's area, which is no further from the truth than the rounding was.
 fn in_depth_order(measured: [F64]) -> List<F64> {
   claim never_grows(result) and result.size == measured.size
+  claim every layer in 0..measured.size { is_raised(measured, result, layer) }
 
   var areas = List.filled(measured.size, 0.0), deeper = 0.0
   for layer in reverse 0..measured.size {
+    invariant areas.size == measured.size and deeper >= 0.0
+    invariant deeper == if layer < areas.size { areas[layer] } else { 0.0 }
+    invariant every deep in layer..areas.size {
+      deeper >= areas[deep] >= 0.0
+        and is_raised(measured, areas, deep)
+        and every shallow in layer..deep { areas[shallow] >= areas[deep] }
+    }
+
     if not measured[layer] > 0.0 { panic("the ground inside a boundary has an area") }
     if measured[layer] > deeper { deeper = measured[layer] }
     areas[layer] = deeper
   }
 
   areas
+}
+
+// An area is as it was measured, unless the next depth's is at least as large.
+spec fn is_raised(measured: [F64], areas: [F64], layer: Int) -> Bool {
+  0 <= layer < measured.size
+    and measured.size == areas.size
+    and areas[layer] >= measured[layer]
+    and (areas[layer] == measured[layer]
+      or (layer + 1 < areas.size and areas[layer] == areas[layer + 1]))
 }
 
 // Returns the most disks that cover any patch of ground. Disks that only touch don't share a patch.

@@ -66,3 +66,58 @@ pub spec fn true_relation(a: Circle, b: Circle) -> Relation {
   if distance_squared < nearest { return :nested }
   if distance_squared == nearest { :tangent_inside } else { :crossing }
 }
+
+spec fn holds(circle: Circle, x: Int, y: Int) -> Bool {
+  (x - circle.x) * (x - circle.x) + (y - circle.y) * (y - circle.y) <= circle.radius * circle.radius
+}
+
+// Disks that share a point are never called apart.
+pub proof fn overlap_is_never_missed(a: Circle, b: Circle, x: Int, y: Int) {
+  require holds(a, x, y), holds(b, x, y)
+
+  claim relation(a, b) != :apart
+
+  triangle_inequality(a.x - x, a.y - y, a.radius, x - b.x, y - b.y, b.radius)
+}
+
+// A disk that's said to be inside another has no point outside it.
+pub proof fn inside_means_inside(small: Circle, large: Circle, x: Int, y: Int) {
+  require small.radius <= large.radius, holds(small, x, y)
+
+  claim if relation(small, large) is :nested | :tangent_inside | :identical { holds(large, x, y) }
+
+  gap = large.radius - small.radius
+  dx = small.x - large.x
+  dy = small.y - large.y
+  if dx * dx + dy * dy <= gap * gap {
+    triangle_inequality(x - small.x, y - small.y, small.radius, dx, dy, gap)
+  }
+}
+
+// If (x1, y1) is at most r long, and (x2, by) at most s, then their sum is at most r + s long.
+proof fn triangle_inequality(x1: Int, y1: Int, r: Int, x2: Int, y2: Int, s: Int) {
+  require r >= 0, s >= 0, x1 * x1 + y1 * y1 <= r * r, x2 * x2 + y2 * y2 <= s * s
+
+  claim (x1 + x2) * (x1 + x2) + (y1 + y2) * (y1 + y2) <= (r + s) * (r + s)
+
+  dot = x1 * x2 + y1 * y2
+  cross = x1 * y2 - y1 * x2
+  prove dot * dot + cross * cross == (x1 * x1 + y1 * y1) * (x2 * x2 + y2 * y2)
+  product_grows(x1 * x1 + y1 * y1, x2 * x2 + y2 * y2, r * r, s * s)
+  prove cross * cross >= 0
+  prove (r * r) * (s * s) == (r * s) * (r * s)
+  prove dot * dot <= (r * s) * (r * s)
+  at_most_by_squares(dot, r * s)
+}
+
+proof fn product_grows(a: Int, b: Int, larger_a: Int, larger_b: Int) {
+  require 0 <= a <= larger_a, 0 <= b <= larger_b
+
+  claim a * b <= larger_a * larger_b
+}
+
+proof fn at_most_by_squares(a: Int, b: Int) {
+  require b >= 0, a * a <= b * b
+
+  claim a <= b
+}
