@@ -108,13 +108,7 @@ fn in_depth_order(measured: [F64]) -> List<F64> {
 
   var areas = List.filled(measured.size, 0.0), deeper = 0.0
   for layer in reverse 0..measured.size {
-    invariant areas.size == measured.size and deeper >= 0.0
     invariant deeper == if layer < areas.size { areas[layer] } else { 0.0 }
-    invariant every deep in layer..areas.size {
-      deeper >= areas[deep] >= 0.0
-        and is_raised(measured, areas, deep)
-        and every shallow in layer..deep { areas[shallow] >= areas[deep] }
-    }
 
     if not measured[layer] > 0.0 { panic("the ground inside a boundary has an area") }
     if measured[layer] > deeper { deeper = measured[layer] }

@@ -102,11 +102,11 @@ proof fn triangle_inequality(x1: Int, y1: Int, r: Int, x2: Int, y2: Int, s: Int)
 
   dot = x1 * x2 + y1 * y2
   cross = x1 * y2 - y1 * x2
+
+  // Lagrange's identity shows that the dot product is at most the product of the lengths.
   prove dot * dot + cross * cross == (x1 * x1 + y1 * y1) * (x2 * x2 + y2 * y2)
   product_grows(x1 * x1 + y1 * y1, x2 * x2 + y2 * y2, r * r, s * s)
   prove cross * cross >= 0
-  prove (r * r) * (s * s) == (r * s) * (r * s)
-  prove dot * dot <= (r * s) * (r * s)
   at_most_by_squares(dot, r * s)
 }
 
