@@ -102,9 +102,9 @@ fn is_further_left(arrangement: Arrangement, arriving: Edge, a: Edge, b: Edge) -
   onto_b = turn(arrangement, arriving.rim, arriving.end_angle, b)
   if onto_a != onto_b { return Int(onto_a) > Int(onto_b) }
 
-  // Of two edges that set off the same way, the smaller circle's bends further left.
-  between = turn(arrangement, b.rim, b.start_angle, a)
-  between == :left or (between == :straight and a.rim < b.rim)
+  // There's no tie to break. If two rims set off the same way, one's disk is inside the other's,
+  // and their edges are at different depths.
+  turn(arrangement, b.rim, b.start_angle, a) == :left
 }
 
 // Returns the turn from a rim onto an edge that starts at `angle` on that rim.
