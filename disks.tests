@@ -1,0 +1,11 @@
+test "a disk knows how it lies to another, whatever their labels" {
+  large = Disk { label: "large", x: 0, y: 0, radius: 7 }
+  expect large.relation_to(Disk { label: "small", x: 3, y: 4, radius: 2 }) == :tangent_inside
+  expect large.relation_to(Disk { ..large, label: "copy" }) == :identical
+  expect large.relation_to(Disk { label: "point", x: 0, y: 7, radius: 0 }) == :tangent_outside
+}
+
+test "a refusal names the label" {
+  refusal = DuplicateLabel { label: "gate" }
+  expect "{refusal}" == "more than one disk is labeled gate"
+}
