@@ -11,3 +11,11 @@
 4. Area never grows as the required depth rises.
 5. A disk wholly inside another adds nothing to the union, but still counts toward deeper coverage.
 6. A disk's loss is what the area would shrink by if that disk alone were removed.
+
+## Other rules
+- A disk with radius 0 is accepted. It covers nothing, has no arcs, and its loss is 0. To `relation_to` it's a point, which is `tangent_outside` a disk whose rim it lies on.
+- Beyond the deepest depth, the area and every loss are 0, and the outline is empty.
+- Each piece of ground has one loop around it and one for each of its holes. No loop touches itself, so a hole that reaches the outside at a single point is still a hole.
+- An arc goes on until the boundary moves to another circle. A whole circle is one arc, from angle 0.
+- Where identical disks share a rim, its arcs name the one that was given first.
+- Loops come in no promised order, and start at any of their arcs. The same input always gives the same output.
