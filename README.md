@@ -43,7 +43,7 @@ demo/main.stet reports on a lawn's sprinklers, and shows how to draw the loops a
 ## Accuracy and speed
 Which circles touch, which crossings coincide and what order they come in are all decided exactly. Floats make the clear calls, and big integers make the close ones.
 
-The numbers that come back are floats. Each loss, and each loop's area, is within a billionth of its own size, even for a speck between huge disks, and is usually far closer. The area at a depth is the sum of its loops, less its holes. Points are rounded in proportion to their coordinates and their disk's radius, so a very short arc can seem to have no length.
+The numbers that come back are floats. Each depth's area, each loss and each loop's area is within a billionth of its own size, even for a speck between huge disks, and is usually far closer. The area at a depth is that of its loops less its holes, but take it from `area`, since for a thin frame your own subtraction would cancel. Points are rounded in proportion to their coordinates and their disk's radius, so a very short arc can seem to have no length.
 
 Time and memory grow with the number of disks and of overlapping pairs. `cover` takes about 2 s for 200,000 scattered disks with 1.6 million arcs, and 0.4 s for a heap of 1,000 with 1.1 million (test/large.stet).
 

@@ -4,8 +4,8 @@ pub module
 
 part outline
 
-import math { exact_sum, sum_of, tau }
-import ./geometry/area
+import math { sum_of, tau }
+import ./geometry/area { Measure }
 import ./geometry/arrangement { Arrangement }
 import ./geometry/circle { Circle }
 import ./geometry/cycles { Cycle, Tracer }
@@ -55,7 +55,7 @@ pub type Coverage {
   claim never_grows(@areas)
 
 // The area is negative for a hole.
-data Boundary { cycle: Cycle, area: F64 }
+data Boundary { cycle: Cycle, measure: Measure }
 
 spec fn never_grows(areas: [F64]) -> Bool {
   every deep in 0..areas.size {
@@ -93,10 +93,13 @@ pub fn cover(disks: [Disk]) -> Coverage fails DuplicateLabel {
   var tracer = Tracer(arrangement)
   boundaries = layers.map(layer => {
     tracer.trace(arrangement, layer)
-      .map(cycle => Boundary { cycle, area: area.enclosed(arrangement, cycle) })
+      .map(cycle => Boundary { cycle, measure: area.enclosed(arrangement, cycle) })
   })
 
-  measured = boundaries.map(layer => exact_sum(layer.map(boundary => boundary.area)))
+  measured = List.filled_by(layers.size, layer => {
+    area.total(arrangement, layers[layer], boundaries[layer].map(boundary => boundary.measure))
+  })
+
   Coverage { disks, arrangement, rims, layers, boundaries, areas: in_depth_order(measured) }
 }
 

@@ -24,8 +24,8 @@ pub fn Coverage.outline(self, depth: Depth = 1) -> List<Loop> {
   if depth > @max_depth() { return [] }
   @boundaries[depth - 1].map(boundary => Loop {
     arcs: @arcs_of(boundary.cycle),
-    area: boundary.area.abs(),
-    is_hole: boundary.area < 0.0,
+    area: boundary.measure.area.abs(),
+    is_hole: boundary.measure.area < 0.0,
   })
 }
 

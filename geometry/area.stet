@@ -1,6 +1,7 @@
 // Measures the ground that edges enclose: the polygon of their chords, plus the segment of a disk
 // that lies between each chord and its edge.
 
+import math { exact_sum, sum_of }
 import ./arrangement { Arrangement, Edge }
 import ./meeting { Vector }
 import ./precise
@@ -11,26 +12,54 @@ const tolerance = 1e-9
 // The most that one float operation rounds by, as a part of its result.
 const rounding = F64.epsilon() / 2.0
 
+// An area, and the most that it can be off by.
+pub data Measure { area: F64, error: F64 }
+
+fn Measure.is_good(self) -> Bool { @error < tolerance * @area.abs() }
+
 // Returns the area on the left of a closed boundary, which follows some edges forward and others
 // backward. It's negative if the boundary goes around a hole. It's within `tolerance` of the truth
 // however thin the shape is, so its sign can be relied on.
-pub fn enclosed(arrangement: Arrangement, forward: [Int], backward: [Int] = []) -> F64 {
+pub fn enclosed(arrangement: Arrangement, forward: [Int], backward: [Int] = []) -> Measure {
   // Measuring from a vertex keeps the terms small, wherever the disks are.
-  origin = arrangement.edges[forward.first() else backward.first() else return 0.0].from
-  var area = 0.0, error = 0.0
+  first = forward.first() else backward.first() else return Measure { area: 0.0, error: 0.0 }
+  rough = estimate(arrangement, arrangement.edges[first].from, forward, backward)
+  if rough.is_good() { return rough }
+  area = precise.enclosed(arrangement, forward, backward)
+  Measure { area, error: 2.0 * rounding * area.abs() }
+}
+
+// Returns the area of a whole layer, given those of its cycles. A thin frame is nearly all hole, so
+// parts that are each within `tolerance` can add up to something that isn't.
+pub fn total(arrangement: Arrangement, layer: [Int], parts: [Measure]) -> F64 {
+  area = exact_sum(parts.map(part => part.area))
+  sum = Measure { area, error: sum_of(parts, part => part.error) + rounding * area.abs() }
+  if sum.is_good() { area } else { precise.enclosed(arrangement, layer) }
+}
+
+// Measures a closed boundary in floats.
+fn estimate(arrangement: Arrangement, origin: Int, forward: [Int], backward: [Int]) -> Measure {
+  // What each addition rounds away is kept in `lost`. Otherwise the error would grow with the
+  // number of edges, and a long ring of ordinary disks would need big integers.
+  var area = 0.0, lost = 0.0, error = 0.0
   for (edges, direction) in [(forward, 1.0), (backward, -1.0)] {
     for index in edges {
       (term, term_error) = swept_from(arrangement, origin, arrangement.edges[index])
-      area += direction * term
-      error += term_error + rounding * area.abs()
+      (sum, rest) = split_sum(area, direction * term)
+      area = sum
+      lost += rest
+      error += term_error + rounding * lost.abs()
     }
   }
 
-  if error < tolerance * area.abs() {
-    area
-  } else {
-    precise.enclosed(arrangement, forward, backward)
-  }
+  Measure { area: area + lost, error: error + rounding * area.abs() }
+}
+
+// Returns a + b as a float, and exactly what that leaves out. This is Knuth's two-sum.
+fn split_sum(a: F64, b: F64) -> (F64, F64) {
+  sum = a + b
+  from_b = sum - a
+  (sum, (a - (sum - from_b)) + (b - from_b))
 }
 
 // Returns the signed area that a line from `origin` sweeps as its other end follows the edge, and a
@@ -46,7 +75,7 @@ fn swept_from(arrangement: Arrangement, origin: Int, edge: Edge) -> (F64, F64) {
   // along them. It's the rounding of the chord itself that grows with the lever.
   reach = offset_size(arrangement, edge.from) + offset_size(arrangement, edge.to)
   drift = 16.0 * rounding * (reach + offset_size(arrangement, origin))
-  lever_error = lever.length() * rounding * (reach + 3.0 * length)
+  lever_error = lever.length() * rounding * (reach + 4.0 * length)
   error = drift * (length + drift) + lever_error + 512.0 * rounding * segment
   (lever.cross(chord) / 2.0 + segment, error)
 }

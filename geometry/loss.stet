@@ -23,7 +23,7 @@ pub fn loss(arrangement: Arrangement, layers: [List<Int>], rim: Int, depth: Int)
     }
   }
 
-  area.enclosed(arrangement, forward, backward)
+  area.enclosed(arrangement, forward, backward).area
 }
 
 fn part_within(layer: [Int], span: Span) -> [Int] {

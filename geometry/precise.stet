@@ -13,7 +13,7 @@ const noise_bits = 144
 // The last of these resolves any area that an F64 can hold.
 const precisions = [256, 512, 2048]
 
-// Returns what `area.enclosed` does, as a float that's right to its last place or so.
+// Returns the area that `area.enclosed` measures, as a float that's right to its last place or so.
 pub fn enclosed(arrangement: Arrangement, forward: [Int], backward: [Int] = []) -> F64 {
   for bits in precisions {
     var doubled = Integer.from_int(0)

@@ -11,7 +11,7 @@ fn expect_agreement(circles: [Circle]) {
   for layer in edges_by_depth(arrangement) {
     for cycle in tracer.trace(arrangement, layer) {
       wanted = enclosed(arrangement, cycle)
-      expect (area.enclosed(arrangement, cycle) - wanted).abs() <= 1e-9 * wanted.abs()
+      expect (area.enclosed(arrangement, cycle).area - wanted).abs() <= 1e-9 * wanted.abs()
     }
   }
 }

@@ -47,3 +47,19 @@ pub fn near_misses(seed: u64) -> List<Circle> {
     }
   })
 }
+
+// Returns eight disks that overlap in four thin lenses, which cross like a #. The lenses are
+// 2 * sqrt(2 * reach + 1) long, about 2 * gap apart, and thinner by four for each step of `shift`.
+pub fn frame(shift: Int, reach: Int, gap: Int) -> List<Circle> {
+  aside = 1 << shift
+  away = aside * aside / 2 + reach
+  var all = List<Circle>()
+  for side in [-1, 1] {
+    for at in [-gap, gap] {
+      all.push(Circle { x: at + side * away, y: side * aside, radius: away + 1 })
+      all.push(Circle { x: side * aside, y: at + side * away, radius: away + 1 })
+    }
+  }
+
+  all
+}

@@ -1,7 +1,7 @@
 // Runs the built package on large inputs of each kind, checks its answers, and prints the times.
 
 import disks { Disk, Radius }
-import math { pi }
+import math { pi, tau }
 import random
 
 fn disk(index: Int, x: Int, y: Int, radius: Radius) -> Disk {
@@ -19,6 +19,16 @@ fn lattice(side: Size) -> List<Disk> {
 }
 
 fn chain(count: Size) -> List<Disk> { List.filled_by(count, at => disk(at, at * 7, at * 9, 10)) }
+
+// The hole is thousands of times as large as the ground around it.
+fn ring(count: Size) -> List<Disk> {
+  List.filled_by(count, at => {
+    angle = tau * F64(at) / F64(count)
+    x = (2.0 * F64(count) * angle.cos()).to_int() else panic("it's finite")
+    y = (2.0 * F64(count) * angle.sin()).to_int() else panic("it's finite")
+    disk(at, x, y, 10)
+  })
+}
 
 fn concentric(count: Size) -> List<Disk> { List.filled_by(count, at => disk(at, 0, 0, at + 1)) }
 
@@ -67,6 +77,7 @@ fn main() {
   check("huge", scattered(300, Int.max_value(), Int.max_value()))
   check("lattice", lattice(200))
   check("chain", chain(200_000))
+  check("ring", ring(200_000))
   check("concentric", concentric(3_000))
   check("rosette", rosette(500, 1, 0))
   check("near rosette", rosette(200, 1 << 50, 1))

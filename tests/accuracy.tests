@@ -3,7 +3,7 @@
 
 import disks
 import ../geometry/circle { Circle }
-import ../geometry/samples { circles, crowd, near_misses }
+import ../geometry/samples { circles, crowd, frame, near_misses }
 import ./fine_model
 import ./helpers { is_close, labeled }
 import ./model
@@ -56,5 +56,11 @@ test "so is a speck that takes the finest precision" {
   last = (0, -5, 2)
   all = circles([first, (r, 2, r), (0, -3, 3), first, last, last])
   expect is_close(disks.cover(labeled(all)).loss("2", 2) else 0.0, F64(r).powi(-5) / 3.0, 1e-9)
+  expect_accurate(all)
+}
+
+test "so is a thin frame, whose hole is nearly as large as its outside" {
+  (reach, gap) = each((5, 1), (1 << 20, 1000))
+  all = frame(each(10, 15, 20, 25, 28, 31), reach, gap)
   expect_accurate(all)
 }
