@@ -105,15 +105,21 @@ pub fn cover(disks: [Disk]) -> Coverage fails DuplicateLabel {
 
 // Two depths can have areas so close that rounding puts them the wrong way around. The shallower
 // one then gets the deeper one's area, which is no further from the truth than the rounding was.
+// Each is measured to a billionth, so a larger gap than three of those is a wrong measurement.
 fn in_depth_order(measured: [F64]) -> List<F64> {
   claim never_grows(result) and result.size == measured.size
   claim every layer in 0..measured.size { is_raised(measured, result, layer) }
+  claim every layer in 0..measured.size { result[layer] <= measured[layer] * 1.000_000_003 }
 
   var areas = List.filled(measured.size, 0.0), deeper = 0.0
   for layer in reverse 0..measured.size {
     invariant deeper == if layer < areas.size { areas[layer] } else { 0.0 }
 
     if not measured[layer] > 0.0 { panic("the ground inside a boundary has an area") }
+    if deeper > measured[layer] * (1.0 + 3.0 * area.tolerance) {
+      panic("deeper ground lies within shallower ground")
+    }
+
     if measured[layer] > deeper { deeper = measured[layer] }
     areas[layer] = deeper
   }

@@ -9,3 +9,7 @@ test "a refusal names the label" {
   refusal = DuplicateLabel { label: "gate" }
   expect "{refusal}" == "more than one disk is labeled gate"
 }
+
+test "areas that are each off by a billionth are still put in order" {
+  expect in_depth_order([5.0, 2.0, 2.000_000_004, 1.0]) == [5.0, 2.000_000_004, 2.000_000_004, 1.0]
+}

@@ -7,7 +7,7 @@ import ./meeting { Vector }
 import ./precise
 
 // An area is measured again in big integers if floats could be off by more than this much of it.
-const tolerance = 1e-9
+pub const tolerance = 1e-9
 
 // The most that one float operation rounds by, as a part of its result.
 const rounding = F64.epsilon() / 2.0
