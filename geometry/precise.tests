@@ -1,7 +1,8 @@
 import ./area
 import ./circle { Circle }
 import ./cycles { Tracer, edges_by_depth }
-import ./samples { crowd, near_misses }
+import ./fine
+import ./samples { awkward, crowd, near_misses }
 
 expect quarter_turn(256).divide_to_float(one(255)) == pi
 
@@ -22,4 +23,37 @@ test "big integers and floats agree on every cycle" (seed: u64) {
 
 test "floats are only trusted where they're right" (seed: u64) {
   expect_agreement(near_misses(seed))
+}
+
+// The finest precision resolves the smallest F64, 2^-1074, even with 2^56 edges.
+expect finest - noise_bits - 57 - 53 > 1074
+
+// Returns a vertex as seen from the center of one of its rims.
+fn fine_point(arrangement: Arrangement, rim: Int, index: Int) -> fine.Point {
+  vertex = arrangement.vertices[index]
+  (home, center) = (arrangement.rims[vertex.rim].circle, arrangement.rims[rim].circle)
+  (other, contact) = vertex.met else return fine.Point { x: fine.of(home.radius), y: fine.of(0) }
+  (enters, leaves) = fine.crossings(home, arrangement.rims[other].circle) else panic("they meet")
+  point = if contact == :enters { enters } else { leaves }
+  fine.Point {
+    x: point.x.add(fine.of(i128(home.x) - center.x)),
+    y: point.y.add(fine.of(i128(home.y) - center.y)),
+  }
+}
+
+test "an edge's term is off by less than the noise that's allowed for" (seed: u64) {
+  arrangement = Arrangement(awkward(seed))
+  for index, edge in arrangement.edges {
+    start = fine_point(arrangement, edge.rim, edge.from)
+    end = fine_point(arrangement, edge.rim, edge.to)
+    turn = end.angle().sub(start.angle())
+    sweep = if turn.sign() > 0 { turn } else { turn.add(fine.tau) }
+    truth = fine.doubled_area(arrangement.rims[edge.rim].circle, start, end, sweep)
+    for bits in precisions {
+      // The finest has more places than `fine` does, so only the first 512 of them are checked.
+      kept = min(bits, 512)
+      found = doubled_term(arrangement, index, bits).shr(bits - kept)
+      expect found.sub(truth.shr(fine.places - kept)).magnitude.bit_length() <= noise_bits
+    }
+  }
 }

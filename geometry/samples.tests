@@ -63,3 +63,54 @@ pub fn frame(shift: Int, reach: Int, gap: Int) -> List<Circle> {
 
   all
 }
+
+// Returns circles that pass through the origin, or miss it by 1. Each heads nearly the same way
+// there as the others, or nearly the opposite way, or at nearly a right angle.
+pub fn fan(seed: u64) -> List<Circle> {
+  var rng = random.new(seed)
+  size = 1 << rng.below(29)
+  (m, n) = (size + rng.below(size), if rng.below(2) == 0 { 0 } else { rng.below(size) })
+  List.filled_by(2 + rng.below(6), _ => {
+    (p, q) = (m + rng.below(3), n + rng.below(3))
+    unit = 1 + rng.below(3)
+    var x = (p * p - q * q) * unit, y = 2 * p * q * unit
+    for _ in 0..[0, 0, 0, 2, 2, 1][rng.below(6)] { (x, y) = (-y, x) }
+    Circle { x, y, radius: (p * p + q * q) * unit + [0, 0, 0, 0, 1, -1][rng.below(6)] }
+  })
+}
+
+// Returns circles whose numbers have any count of digits.
+fn giants(seed: u64) -> List<Circle> {
+  var rng = random.new(seed)
+  most = Int.max_value() >> if rng.below(2) == 0 { 0 } else { rng.below(60) }
+  List.filled_by(2 + rng.below(5), _ => Circle {
+    x: rng.below(most) - rng.below(most),
+    y: rng.below(most) - rng.below(most),
+    radius: 1 + rng.below(most),
+  })
+}
+
+// Returns near copies of one circle.
+fn shivers(seed: u64) -> List<Circle> {
+  var rng = random.new(seed)
+  radius = 1 + rng.below(1 << rng.below(63))
+  List.filled_by(2 + rng.below(5), _ => {
+    Circle { x: rng.below(5), y: rng.below(5), radius: radius + rng.below(4) }
+  })
+}
+
+// Returns a few circles of one of the kinds that floats do badly on, often far from the origin.
+pub fn awkward(seed: u64) -> List<Circle> {
+  var rng = random.new(seed ^ 1)
+  all = match rng.below(5) {
+    0 => return giants(seed)
+    1 => near_misses(seed)
+    2 => fan(seed)
+    3 => shivers(seed)
+    else => copy crowd(seed).first_items(6)
+  }
+
+  far = 1 << rng.below(61)
+  (x, y) = (rng.below(far) - rng.below(far), rng.below(far) - rng.below(far))
+  all.map(circle => Circle { ..circle, x: circle.x + x, y: circle.y + y })
+}

@@ -3,7 +3,7 @@
 
 import disks
 import ../geometry/circle { Circle }
-import ../geometry/samples { circles, crowd, frame, near_misses }
+import ../geometry/samples { awkward, circles, crowd, frame, near_misses }
 import ./fine_model
 import ./helpers { is_close, labeled }
 import ./model
@@ -38,6 +38,10 @@ test "so are disks of all sizes that nearly share a point" (seed: u64) {
   expect_accurate(near_misses(seed))
 }
 
+test "so are disks that nearly coincide, or cross at tiny angles" (seed: u64) {
+  expect_accurate(awkward(seed))
+}
+
 test "so is a loss whose pieces are far apart for their size" {
   expect_accurate(circles([
     (0, -13168, 13168),
@@ -60,7 +64,7 @@ test "so is a speck that takes the finest precision" {
 }
 
 test "so is a thin frame, whose hole is nearly as large as its outside" {
-  (reach, gap) = each((5, 1), (1 << 20, 1000))
+  (reach, gap) = each((5, 1), (256, 1), (1 << 20, 1000))
   all = frame(each(10, 15, 20, 25, 28, 31), reach, gap)
   expect_accurate(all)
 }

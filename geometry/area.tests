@@ -1,0 +1,60 @@
+// The error bounds decide when floats are trusted, so they're tested for themselves. A bound that's
+// too small seldom shows in an answer, since that takes an area that's just at the tolerance.
+
+import ./circle { Circle }
+import ./cycles { Tracer, edges_by_depth }
+import ./samples { awkward, circles, frame }
+
+fn expect_honest_bounds(all: [Circle]) {
+  arrangement = Arrangement(all)
+  var tracer = Tracer(arrangement)
+  for layer in edges_by_depth(arrangement) {
+    for boundary in tracer.trace(arrangement, layer) + [layer] {
+      truth = precise.enclosed(arrangement, boundary)
+      measure = enclosed(arrangement, boundary)
+      expect (measure.area - truth).abs() <= measure.error <= 1e-9 * measure.area.abs()
+
+      // The further away the origin is, the more the lever matters.
+      for origin in 0..arrangement.vertices.size {
+        rough = estimate(arrangement, origin, boundary, [])
+        expect (rough.area - truth).abs() <= rough.error
+      }
+    }
+  }
+}
+
+test "a float area is within its error bound, from any origin" (seed: u64) {
+  expect_honest_bounds(awkward(seed))
+}
+
+test "that holds for whole circles, where only the segment is rounded" {
+  expect_honest_bounds(
+    circles(List.filled_by(40, at => (0, 0, 1_000_000_007 * (at + 1) + at * at)))
+  )
+}
+
+test "that holds for a thin frame" { expect_honest_bounds(frame(each(5, 15, 25), 5, 1)) }
+
+test "that holds for a speck whose corners floats put at one place" {
+  unit = each(1 << 55, 1 << 60)
+  expect_honest_bounds(circles([
+    (unit, 0, unit),
+    (0, unit, unit),
+    (-3 * unit, -4 * unit, 5 * unit + 12),
+  ]))
+}
+
+test "what's rounded away from a sum is kept, whichever term is larger" {
+  expect split_sum(1e20, 3.0) == (1e20, 3.0) and split_sum(-3.0, 1e20) == (1e20, -3.0)
+}
+
+test "rounding doesn't build up along a long boundary" {
+  arrangement = Arrangement(circles(List.filled_by(3_000, at => (6 * at, 0, 5))))
+  boundary = edges_by_depth(arrangement)[0]
+
+  // Each disk after the first adds a whole one, less the lens that it shares.
+  disk = 25.0 * math.pi
+  truth = disk + 2_999.0 * (disk - (50.0 * F64(4).atan2(3.0) - 24.0))
+  rough = estimate(arrangement, 0, boundary, [])
+  expect (rough.area - truth).abs() <= 2e-15 * truth
+}
