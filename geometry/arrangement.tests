@@ -1,4 +1,7 @@
-import ./samples { circles, crowd, rosette }
+import big { Integer }
+import ./fine
+import ./places { true_place }
+import ./samples { awkward, circles, crowd, rosette }
 
 fn depths(triples: [(Int, Int, Int)]) -> List<(Int, Int)> {
   Arrangement(circles(triples)).edges.map(edge => (edge.outer_depth, edge.inner_depth))
@@ -54,3 +57,39 @@ test "edges end at their vertices, and their depths are those of their middles" 
 }
 
 test "that holds with many circles through one point" { expect_sound(rosette()) }
+
+// Each rim has to stop once at each different point where another meets it, in order of angle.
+fn expect_true_order(all: [Circle]) {
+  arrangement = Arrangement(all)
+  for index, rim in arrangement.rims {
+    var wanted = List<Integer>()
+    for other in arrangement.rims {
+      (enters, leaves) = fine.crossings(rim.circle, other.circle) else continue
+      for angle in [enters.angle(), leaves.angle()] {
+        if not wanted.any(seen => fine.is_noise(seen.sub(angle))) { wanted.push(angle) }
+      }
+    }
+
+    if wanted.is_empty() { wanted.push(fine.of(0)) }
+    wanted.sort_with((a, b) => a.compare(b) < 0)
+    edges = arrangement.edges.filter(edge => edge.rim == index)
+    expect edges.size == wanted.size
+    for at, edge in edges {
+      expect fine.is_noise(true_place(arrangement, index, edge.from).angle().sub(wanted[at]))
+      expect edge.to == edges[(at + 1) % edges.size].from
+    }
+  }
+}
+
+test "a rim's edges are in their true order, however short they are" (seed: u64) {
+  expect_true_order(awkward(seed))
+}
+
+test "that holds for rims of very different sizes through one point" {
+  expect_true_order(circles([
+    (290, 0, 290),
+    (160, -384, 416),
+    (-21140883055, 50738119332, 54966295943),
+    (65970697666560, 35184372088832, 74766790688768),
+  ]))
+}

@@ -8,8 +8,9 @@ import ./surd { Surd }
 
 pub type Vector = Vec2<F64>
 
-// Angles that differ by more than this are in the order that their floats say. A computed angle is
-// off by less than 3e-15. Closer calls are settled exactly, so this only affects speed.
+// Angles that differ by more than this are in the order that their floats say, and closer calls are
+// settled exactly. A computed angle is off by less than 3e-15, and this has to be well over twice
+// that, or crossings get out of order and loops don't close. Raising it only costs time.
 pub const angle_doubt = 1e-13
 
 // What a walk counterclockwise around a circle does to the other disk. `side` says whether the

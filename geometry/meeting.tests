@@ -1,4 +1,7 @@
 import math { pi }
+import ./circle { relation }
+import ./fine
+import ./samples { awkward }
 
 fn meeting(radius: Int, other: (Int, Int, Int), contact: Contact) -> Meeting {
   Meeting {
@@ -65,4 +68,49 @@ test "a point's side of a line is exact" {
   point = meeting(5 * unit, (6 * unit, 0, 5 * unit), :leaves)
   from = Circle { x: -3 * unit, y: 0, radius: 1 }
   expect point.side_of(from, Circle { x: 9 * unit, y: 8 * unit + nudge, radius: 1 }) == -nudge
+}
+
+// The bound that the comment on `angle_doubt` states.
+const angle_error = 3e-15
+
+// A comparison has the errors of two angles, and in `turn` the rounding of two sums near 2 * tau.
+expect angle_doubt > 2.0 * angle_error + 2.0 * F64.epsilon() * 2.0 * tau
+
+// Returns each place where a circle meets another, and where `fine` says that it is.
+fn meetings_of(circle: Circle, all: [Circle]) -> List<(Meeting, fine.Point)> {
+  var found = List<(Meeting, fine.Point)>()
+  for other in all {
+    (enters, leaves) = fine.crossings(circle, other) else continue
+    if relation(circle, other) == :crossing {
+      found.push((Meeting { circle, other, contact: :enters }, enters))
+      found.push((Meeting { circle, other, contact: :leaves }, leaves))
+    } else {
+      found.push((Meeting { circle, other, contact: :touches }, enters))
+    }
+  }
+
+  found
+}
+
+test "a point's floats are as close to the truth as the comments say" (seed: u64) {
+  all = awkward(seed)
+  for circle in all {
+    for (found, truth) in meetings_of(circle, all) {
+      offset = found.offset()
+      expect fine.miss(offset.x, truth.x).hypot(fine.miss(offset.y, truth.y))
+        < 1e-15 * F64(circle.radius)
+      expect fine.miss(found.angle(), truth.angle()) < angle_error
+    }
+  }
+}
+
+test "the exact order is the true order, however close the points are" (seed: u64) {
+  all = awkward(seed)
+  points = meetings_of(all[0], all).map(((found, truth)) => (found.exact_offset(), truth.angle()))
+  for (a, a_angle) in points {
+    for (b, b_angle) in points {
+      gap = a_angle.sub(b_angle)
+      expect a.compare_angle(b) == if fine.is_noise(gap) { 0 } else { gap.sign() }
+    }
+  }
 }

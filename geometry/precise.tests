@@ -2,6 +2,7 @@ import ./area
 import ./circle { Circle }
 import ./cycles { Tracer, edges_by_depth }
 import ./fine
+import ./places { true_place }
 import ./samples { awkward, crowd, near_misses }
 
 expect quarter_turn(256).divide_to_float(one(255)) == pi
@@ -28,24 +29,11 @@ test "floats are only trusted where they're right" (seed: u64) {
 // The finest precision resolves the smallest F64, 2^-1074, even with 2^56 edges.
 expect finest - noise_bits - 57 - 53 > 1074
 
-// Returns a vertex as seen from the center of one of its rims.
-fn fine_point(arrangement: Arrangement, rim: Int, index: Int) -> fine.Point {
-  vertex = arrangement.vertices[index]
-  (home, center) = (arrangement.rims[vertex.rim].circle, arrangement.rims[rim].circle)
-  (other, contact) = vertex.met else return fine.Point { x: fine.of(home.radius), y: fine.of(0) }
-  (enters, leaves) = fine.crossings(home, arrangement.rims[other].circle) else panic("they meet")
-  point = if contact == :enters { enters } else { leaves }
-  fine.Point {
-    x: point.x.add(fine.of(i128(home.x) - center.x)),
-    y: point.y.add(fine.of(i128(home.y) - center.y)),
-  }
-}
-
 test "an edge's term is off by less than the noise that's allowed for" (seed: u64) {
   arrangement = Arrangement(awkward(seed))
   for index, edge in arrangement.edges {
-    start = fine_point(arrangement, edge.rim, edge.from)
-    end = fine_point(arrangement, edge.rim, edge.to)
+    start = true_place(arrangement, edge.rim, edge.from)
+    end = true_place(arrangement, edge.rim, edge.to)
     turn = end.angle().sub(start.angle())
     sweep = if turn.sign() > 0 { turn } else { turn.add(fine.tau) }
     truth = fine.doubled_area(arrangement.rims[edge.rim].circle, start, end, sweep)
