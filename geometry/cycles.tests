@@ -1,5 +1,8 @@
+import big { Integer }
 import ./circle { Circle }
-import ./samples { circles, crowd, rosette }
+import ./fine
+import ./places { true_place }
+import ./samples { awkward, circles, crowd, fan, rosette }
 
 // Returns the sizes of the cycles at each depth.
 fn cycle_sizes(all: [Circle]) -> List<List<Int>> {
@@ -51,3 +54,57 @@ test "every edge is in one cycle, which closes and never touches itself" (seed: 
 }
 
 test "that holds with many circles through one point" { expect_simple_cycles(rosette()) }
+
+// Returns how far left a walk turns between two edges, from -pi for straight back up to pi.
+fn true_turn(arrangement: Arrangement, arriving: Edge, leaving: Edge) -> Integer {
+  from = true_place(arrangement, arriving.rim, arriving.to)
+  onto = true_place(arrangement, leaving.rim, leaving.from)
+  turn = onto.angle().sub(from.angle())
+  if fine.is_noise(turn.abs().sub(fine.pi)) { return fine.pi.neg() }
+  if turn.abs().compare(fine.pi) < 0 { turn } else { turn.sub(fine.tau.mul_int(turn.sign())) }
+}
+
+fn kind_of(turn: Integer) -> Turn {
+  if turn == fine.pi.neg() { return :back }
+  if fine.is_noise(turn) { :straight } else if turn.negative { :right } else { :left }
+}
+
+fn expect_true_turns(all: [Circle]) {
+  expect_simple_cycles(all)
+  arrangement = Arrangement(all)
+  for arriving in arrangement.edges {
+    ways = arrangement.edges
+      .filter(edge => edge.from == arriving.to)
+      .map(edge => (edge, true_turn(arrangement, arriving, edge)))
+    for (a, a_turn) in ways {
+      expect turn(arrangement, arriving.rim, arriving.end_angle, a) == kind_of(a_turn)
+      for (b, b_turn) in ways {
+        lead = a_turn.sub(b_turn)
+        if fine.is_noise(lead) { continue }
+        expect is_further_left(arrangement, arriving, a, b) == not lead.negative
+      }
+    }
+  }
+}
+
+test "every turn is the true one, however slight it is" (seed: u64) {
+  expect_true_turns(awkward(seed))
+  expect_true_turns(fan(seed))
+}
+
+test "that holds for rims that cross at an angle too small for floats" {
+  expect_true_turns(circles([
+    (-486498564, 29585106596757760, 29585106596757764),
+    (29585106596757760, 486498564, 29585106596757764),
+    (-14792552811880320, -243249278, 14792552811880322),
+  ]))
+}
+
+test "that holds for tangent rims whose floats seem to cross" {
+  expect_true_turns(circles([
+    (290, 0, 290),
+    (160, -384, 416),
+    (-21140883055, 50738119332, 54966295943),
+    (65970697666560, 35184372088832, 74766790688768),
+  ]))
+}
