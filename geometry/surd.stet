@@ -1,12 +1,36 @@
 // Exact signs of numbers with a square root in them, such as the coordinates where circles cross.
 
+part proofs/surd
+
 import big { Integer, Nat }
 
 // The number whole + coefficient * sqrt(radicand).
 pub data Surd { whole: Integer, coefficient: Integer, radicand: Nat }
 
+// Claims have no square roots, so they compare t * |t| in place of t. That keeps any two numbers in
+// the same order, and it's a whole number for t = c * sqrt(n).
+pub spec fn signed_square(n: Int) -> Int {
+  if n < 0 { -(n * n) } else { n * n }
+}
+
+pub spec fn Surd.root_signed_square(self) -> Int {
+  signed_square(@coefficient.value()) * @radicand.value()
+}
+
+// The true sign of self - numerator / denominator, for a positive denominator.
+pub spec fn Surd.against(self, numerator: Int, denominator: Int) -> Int {
+  rest = numerator - @whole.value() * denominator
+  sign_of(@root_signed_square() * denominator * denominator - signed_square(rest))
+}
+
+pub spec fn sign_of(n: Int) -> Int {
+  if n > 0 { 1 } else if n < 0 { -1 } else { 0 }
+}
+
 // Returns -1, 0 or 1.
 pub fn Surd.sign(self) -> Int {
+  claim result == sign_of(signed_square(@whole.value()) + @root_signed_square())
+
   whole_sign = @whole.sign()
   root_sign = @root_sign()
   if whole_sign * root_sign >= 0 { return (whole_sign + root_sign).sign() }
@@ -17,6 +41,13 @@ pub fn Surd.sign(self) -> Int {
 
 // Returns the sign of self - other. The two may have different radicands.
 pub fn Surd.compare(self, other: Surd) -> Int {
+  // This restates the method. The two lemmas below show that it's right.
+  claim result == order(
+    @whole.value() - other.whole.value(),
+    @root_signed_square(),
+    other.root_signed_square(),
+  )
+
   // What's left to compare is `left` with the other's root term.
   left = Surd { ..self, whole: @whole.sub(other.whole) }
   left_sign = left.sign()
@@ -29,7 +60,49 @@ pub fn Surd.compare(self, other: Surd) -> Int {
     radicand: left.radicand,
   }
 
+  spec w = @whole.value() - other.whole.value()
+  proof doubled_product(w, @coefficient.value(), @radicand.value())
+  prove difference_of_squares.root_signed_square() == 4 * signed_square(w) * @root_signed_square()
+  prove difference_of_squares.whole.value()
+    == w * w + @root_signed_square().abs() - other.root_signed_square().abs()
+  prove left_sign == sign_of(signed_square(w) + @root_signed_square())
   left_sign * difference_of_squares.sign()
+}
+
+// Any two different numbers have a fraction between them, so this settles every unequal pair. It
+// also settles equal ones that are whole numbers.
+pub proof fn fractions_agree(a: Surd, b: Surd, numerator: Int, denominator: Int) {
+  require denominator > 0
+
+  spec a_side = a.against(numerator, denominator)
+  spec b_side = b.against(numerator, denominator)
+
+  claim if a_side * b_side <= 0 { a.compare(b) == sign_of(a_side - b_side) }
+
+  s = a.root_signed_square()
+  t = b.root_signed_square()
+  order_ignores_scale(a.whole.value() - b.whole.value(), s, t, denominator)
+  order_follows_bounds(
+    numerator - a.whole.value() * denominator,
+    numerator - b.whole.value() * denominator,
+    s * denominator * denominator,
+    t * denominator * denominator,
+  )
+}
+
+// The only other way for two surds to be equal is to have equal terms, as sqrt(8) and 2 * sqrt(2)
+// do.
+pub proof fn equal_terms_are_equal(a: Surd, b: Surd) {
+  require a.whole.value() == b.whole.value(), a.root_signed_square() == b.root_signed_square()
+
+  claim a.compare(b) == 0
+}
+
+// The sign of w + x - y, by squaring twice, where s and t are the signed squares of x and y.
+pub spec fn order(w: Int, s: Int, t: Int) -> Int {
+  left = sign_of(signed_square(w) + s)
+  if left * sign_of(t) <= 0 { return sign_of(left - sign_of(t)) }
+  left * sign_of(signed_square(w * w + s.abs() - t.abs()) + 4 * signed_square(w) * s)
 }
 
 pub fn Surd.plus(self, term: Integer) -> Surd { Surd { ..self, whole: @whole.add(term) } }
@@ -45,7 +118,13 @@ pub fn Surd.scaled(self, bits: Size) -> Integer {
 }
 
 fn Surd.root_sign(self) -> Int {
+  claim result == sign_of(@root_signed_square())
+
   if @radicand.is_zero() { 0 } else { @coefficient.sign() }
 }
 
-fn Surd.root_squared(self) -> Integer { @coefficient.mul(@coefficient).mul(@radicand.to_integer()) }
+fn Surd.root_squared(self) -> Integer {
+  claim result.value() == @root_signed_square().abs()
+
+  @coefficient.mul(@coefficient).mul(@radicand.to_integer())
+}
