@@ -1,10 +1,12 @@
 // The points where two circles meet, in floats for speed and exactly for close calls.
 
+part proofs/meeting
+
 import big { Integer }
 import math { tau }
 import vectors { Vec2 }
-import ./circle { Circle, is_modest, square }
-import ./surd { Surd }
+import ./circle { Circle, is_modest, square, true_relation }
+import ./surd { Surd, sign_of }
 
 pub type Vector = Vec2<F64>
 
@@ -39,8 +41,50 @@ pub data Meeting { circle: Circle, other: Circle, contact: Contact }
 // The point (x / denominator, y / denominator). The denominator is positive.
 pub data ExactPoint { x: Surd, y: Surd, denominator: Integer }
 
+// Says whether the point is exactly `radius` from (x, y).
+spec fn ExactPoint.is_on(self, x: Int, y: Int, radius: Int) -> Bool {
+  scale = @denominator.value()
+  scale > 0
+    and @x.radicand.value() == @y.radicand.value()
+    and has_length(
+      @x.whole.value() - x * scale,
+      @x.coefficient.value(),
+      @y.whole.value() - y * scale,
+      @y.coefficient.value(),
+      @x.radicand.value(),
+      radius * scale,
+    )
+}
+
+// Says whether (a + b * sqrt(n), c + d * sqrt(n)) has this length. Its square has a whole term and
+// a root term, which has to vanish.
+spec fn has_length(a: Int, b: Int, c: Int, d: Int, n: Int, length: Int) -> Bool {
+  opaque
+  a * a + c * c + (b * b + d * d) * n == length * length and a * b + c * d == 0
+}
+
+// Says whether the point is left (1) or right (-1) of the line from the origin to (x, y), or on it.
+// That's the sign of a cross product, whose whole term has to vanish.
+spec fn ExactPoint.is_beside(self, x: Int, y: Int, side: Int) -> Bool {
+  x * @y.whole.value() == y * @x.whole.value()
+    and sign_of(x * @y.coefficient.value() - y * @x.coefficient.value()) == side
+    and (side == 0 or @x.radicand.value() > 0)
+}
+
+spec fn Meeting.is_real(self) -> Bool {
+  lie = true_relation(@circle, @other)
+  if @contact == :touches { lie is :tangent_outside | :tangent_inside } else { lie == :crossing }
+}
+
 // Returns the point as seen from the circle's center.
 pub fn Meeting.exact_offset(self) -> ExactPoint {
+  spec x = @other.x - @circle.x
+  spec y = @other.y - @circle.y
+
+  claim if @is_real() { result.is_on(0, 0, @circle.radius) }
+  claim if @is_real() { result.is_on(x, y, @other.radius) }
+  claim if @is_real() { result.is_beside(x, y, @contact.side) }
+
   dx = Integer.from_i128(@dx())
   dy = Integer.from_i128(@dy())
   distance_squared = dx.mul(dx).add(dy.mul(dy))
@@ -48,11 +92,14 @@ pub fn Meeting.exact_offset(self) -> ExactPoint {
   across_squared = distance_squared.mul(square(2 * i128(@circle.radius))).sub(along.mul(along))
   if across_squared.negative { panic("only circles that meet make a Meeting") }
   radicand = across_squared.magnitude
-  ExactPoint {
+  point = ExactPoint {
     x: Surd { whole: along.mul(dx), coefficient: dy.mul_int(-@contact.side), radicand },
     y: Surd { whole: along.mul(dy), coefficient: dx.mul_int(@contact.side), radicand },
     denominator: distance_squared.mul_int(2),
   }
+
+  proof formula_is_right(self, point)
+  point
 }
 
 // Returns the point as seen from the circle's center, to within 1e-15 of the radius. Every
@@ -103,6 +150,17 @@ pub fn Meeting.angle(self) -> F64 {
 
 // Compares two points of one circle by their angles, from 0 up to tau, and returns -1, 0 or 1.
 pub fn ExactPoint.compare_angle(self, other: ExactPoint) -> Int {
+  spec x_sign = @x.scaled_order(other.denominator.value(), other.x, @denominator.value())
+
+  claim result
+    == if @is_upper() == other.is_upper() {
+      if @is_upper() { -x_sign } else { x_sign }
+    } else if @is_upper() {
+      -1
+    } else {
+      1
+    }
+
   half = @half()
   other_half = other.half()
   if half != other_half { return half - other_half }
@@ -110,8 +168,41 @@ pub fn ExactPoint.compare_angle(self, other: ExactPoint) -> Int {
   if half == 0 { -x_order } else { x_order }
 }
 
+// Within a half of the circle, two points at different angles have a fraction between their x's. So
+// this settles their order, as `fractions_agree` does for surds.
+pub proof fn angles_agree(a: ExactPoint, b: ExactPoint, numerator: Int, denominator: Int) {
+  require a.denominator.value() > 0, b.denominator.value() > 0, denominator > 0
+
+  spec a_side = a.x.against(numerator * a.denominator.value(), denominator)
+  spec b_side = b.x.against(numerator * b.denominator.value(), denominator)
+
+  claim if a.is_upper() != b.is_upper() {
+    a.compare_angle(b) == if a.is_upper() { -1 } else { 1 }
+  }
+
+  claim if a.is_upper() == b.is_upper() and a_side * b_side <= 0 {
+    a.compare_angle(b) == sign_of(if a.is_upper() { b_side - a_side } else { a_side - b_side })
+  }
+
+  surd.scaled_fractions_agree(
+    a.x,
+    b.denominator.value(),
+    b.x,
+    a.denominator.value(),
+    numerator,
+    denominator,
+  )
+}
+
+// Says whether the point's angle is at least 0 and less than pi.
+spec fn ExactPoint.is_upper(self) -> Bool {
+  @y.against(0, 1) > 0 or (@y.against(0, 1) == 0 and @x.against(0, 1) > 0)
+}
+
 // Returns 0 for an angle below pi, where x falls as the angle grows, and 1 for the rest.
 fn ExactPoint.half(self) -> Int {
+  claim result == if @is_upper() { 0 } else { 1 }
+
   y_sign = @y.sign()
   if y_sign > 0 or (y_sign == 0 and @x.sign() > 0) { 0 } else { 1 }
 }

@@ -105,9 +105,22 @@ pub spec fn order(w: Int, s: Int, t: Int) -> Int {
   left * sign_of(signed_square(w * w + s.abs() - t.abs()) + 4 * signed_square(w) * s)
 }
 
+// What `compare` returns for self * factor and other * other_factor.
+pub spec fn Surd.scaled_order(self, factor: Int, other: Surd, other_factor: Int) -> Int {
+  order(
+    @whole.value() * factor - other.whole.value() * other_factor,
+    @root_signed_square() * signed_square(factor),
+    other.root_signed_square() * signed_square(other_factor),
+  )
+}
+
 pub fn Surd.plus(self, term: Integer) -> Surd { Surd { ..self, whole: @whole.add(term) } }
 
 pub fn Surd.times(self, factor: Integer) -> Surd {
+  claim result.whole.value() == @whole.value() * factor.value()
+  claim result.root_signed_square() == @root_signed_square() * signed_square(factor.value())
+
+  proof signed_square_of_product(@coefficient.value(), factor.value())
   Surd { ..self, whole: @whole.mul(factor), coefficient: @coefficient.mul(factor) }
 }
 

@@ -66,7 +66,7 @@ proof fn product_of_sums(a: Int, b: Int, s: Int) {
   prove signed_square(a + b) * s == if a + b < 0 { -root_squared } else { root_squared }
 }
 
-proof fn sign_of_product(a: Int, b: Int) { claim sign_of(a * b) == sign_of(a) * sign_of(b) }
+pub proof fn sign_of_product(a: Int, b: Int) { claim sign_of(a * b) == sign_of(a) * sign_of(b) }
 
 proof fn signed_square_of_product(a: Int, b: Int) {
   claim signed_square(a * b) == signed_square(a) * signed_square(b)
@@ -101,4 +101,51 @@ proof fn doubled_product(w: Int, c: Int, n: Int) {
 
   signed_square_of_product(w, c)
   signed_square_of_product(w * c, 2)
+}
+
+// This is `fractions_agree` for a / b_factor and b / a_factor, compared by cross-multiplying.
+pub proof fn scaled_fractions_agree(
+  a: Surd,
+  a_factor: Int,
+  b: Surd,
+  b_factor: Int,
+  numerator: Int,
+  denominator: Int,
+) {
+  require a_factor > 0, b_factor > 0, denominator > 0
+
+  spec a_side = a.against(numerator * b_factor, denominator)
+  spec b_side = b.against(numerator * a_factor, denominator)
+
+  claim if a_side * b_side <= 0 {
+    a.scaled_order(a_factor, b, b_factor) == sign_of(a_side - b_side)
+  }
+
+  s = a.root_signed_square() * signed_square(a_factor)
+  t = b.root_signed_square() * signed_square(b_factor)
+  u = numerator * b_factor - a.whole.value() * denominator
+  v = numerator * a_factor - b.whole.value() * denominator
+  w = a.whole.value() * a_factor - b.whole.value() * b_factor
+  side_ignores_scale(a.root_signed_square() * denominator * denominator, u, a_factor)
+  side_ignores_scale(b.root_signed_square() * denominator * denominator, v, b_factor)
+  prove v * b_factor - u * a_factor == w * denominator
+  prove sign_of(s * denominator * denominator - signed_square(u * a_factor)) == a_side
+  prove sign_of(t * denominator * denominator - signed_square(v * b_factor)) == b_side
+  order_ignores_scale(w, s, t, denominator)
+  order_follows_bounds(
+    u * a_factor,
+    v * b_factor,
+    s * denominator * denominator,
+    t * denominator * denominator,
+  )
+}
+
+proof fn side_ignores_scale(s: Int, u: Int, scale: Int) {
+  require scale > 0
+
+  claim sign_of(s * signed_square(scale) - signed_square(u * scale))
+    == sign_of(s - signed_square(u))
+
+  signed_square_of_product(u, scale)
+  sign_of_product(s - signed_square(u), signed_square(scale))
 }
