@@ -91,8 +91,8 @@ fn Arrangement.mark(self, rim: Int, other: Int, contact: Contact, vertex: Int? =
 fn Arrangement.mark_larger_rims(self, rim: Int, grid: Grid, edit marks: List<Mark>) -> List<Int> {
   circle = @rims[rim].circle
   var containers = List<Int>()
-  grid.visit_larger_near(circle, other => {
-    if other <= rim { return }
+  for other in grid.larger_near(circle) {
+    if other <= rim { continue }
     match relation(circle, @rims[other].circle) {
       :apart => {}
       :tangent_outside => marks.push(@mark(rim, other, :touches))
@@ -104,7 +104,7 @@ fn Arrangement.mark_larger_rims(self, rim: Int, grid: Grid, edit marks: List<Mar
       :nested => containers.push(other)
       :identical => panic("identical disks share a rim")
     }
-  })
+  }
 
   containers
 }

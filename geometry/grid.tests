@@ -4,7 +4,7 @@ fn expect_all_found(circles: [Circle]) {
   grid = Grid(circles)
   for small in circles {
     var visits = List.filled(circles.size, 0)
-    grid.visit_larger_near(small, index => { visits[index] += 1 })
+    for index in grid.larger_near(small) { visits[index] += 1 }
     for index, other in circles {
       expect visits[index] <= 1
       if other.radius >= small.radius and relation(small, other) != :apart {
