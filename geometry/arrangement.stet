@@ -1,8 +1,8 @@
 // Splits each circle wherever another meets it, and counts the disks that cover each piece.
 
 import math { tau }
-import ./circle { Circle, relation }
-import ./grid { Grid }
+import ./circle { Circle, Relation, relation, true_relation }
+import ./grid { Grid, once_if }
 import ./meeting { Contact, Meeting, Vector, angle_doubt, mirrored }
 
 // A circle, and the indexes of the disks that it's the rim of. Identical disks share a rim.
@@ -54,6 +54,8 @@ pub fn Arrangement.new(circles: [Circle]) -> Arrangement {
   grid = Grid(arrangement.rims.map(rim => rim.circle))
   var marks_by_rim = List.filled(count, List<Mark>()), entered_at = List.filled(count, -1)
   for rim in 0..count {
+    invariant is_by_size(arrangement.rims) and is_grid_of(grid, arrangement.rims)
+
     var marks = replace(edit marks_by_rim[rim], [])
     containers = arrangement.mark_larger_rims(rim, grid, edit marks)
     stops = arrangement.add_vertices(rim, edit marks)
@@ -67,9 +69,26 @@ pub fn Arrangement.new(circles: [Circle]) -> Arrangement {
 
 // A circle with no radius covers no ground, so it has no rim.
 fn distinct_rims(circles: [Circle]) -> List<Rim> {
+  claim is_by_size(result)
+  claim every circle in circles {
+    (circle.radius > 0) == result.any(rim => rim.circle == circle)
+  }
+
   var order = List.filled_by(circles.size, disk => disk), rims = List<Rim>()
+  spec unsorted = order
   order.sort_by(disk => (circles[disk].radius, circles[disk].x, circles[disk].y))
-  for disk in order {
+  prove every disk in 0..circles.size { order.has(disk) } by { prove unsorted[disk] == disk }
+  for at, disk in order {
+    invariant is_by_size(rims)
+    invariant every rim in rims {
+      rim.circle.radius > 0
+        and every later in at..order.size { not is_before(circles[order[later]], rim.circle) }
+    }
+
+    invariant every done in order[..at] {
+      circles[done].radius == 0 or rims.any(rim => rim.circle == circles[done])
+    }
+
     circle = circles[disk]
     if circle.radius == 0 { continue }
     if rims.last()?.circle != circle { rims.push(Rim { circle }) }
@@ -78,6 +97,15 @@ fn distinct_rims(circles: [Circle]) -> List<Rim> {
 
   rims
 }
+
+// The order is strict, so no two rims are the same circle.
+spec fn is_by_size(rims: [Rim]) -> Bool {
+  every later in 0..rims.size {
+    every earlier in 0..later { is_before(rims[earlier].circle, rims[later].circle) }
+  }
+}
+
+spec fn is_before(a: Circle, b: Circle) -> Bool { (a.radius, a.x, a.y) < (b.radius, b.x, b.y) }
 
 pub fn Arrangement.meeting(self, rim: Int, other: Int, contact: Contact) -> Meeting {
   Meeting { circle: @rims[rim].circle, other: @rims[other].circle, contact }
@@ -89,9 +117,35 @@ fn Arrangement.mark(self, rim: Int, other: Int, contact: Contact, vertex: Int? =
 
 // Marks where later rims meet this one, and returns those that contain all of it.
 fn Arrangement.mark_larger_rims(self, rim: Int, grid: Grid, edit marks: List<Mark>) -> List<Int> {
+  proved require is_by_size(@rims), is_grid_of(grid, @rims)
+
+  claim every other: Int {
+    result.count_of(other) == once_if(contains(@lie(rim, other)))
+  }
+
+  claim every other: Int {
+    every contact: Contact {
+      times_marked(marks, other, contact) - times_marked(old marks, other, contact)
+        == once_if(makes(@lie(rim, other), contact))
+    }
+  }
+
   circle = @rims[rim].circle
   var containers = List<Int>()
-  for other in grid.larger_near(circle) {
+  near = grid.larger_near(circle)
+  for at, other in near {
+    invariant every each: Int {
+      containers.count_of(each)
+        == if contains(@lie(rim, each)) { near[..at].count_of(each) } else { 0 }
+    }
+
+    invariant every each: Int {
+      every contact: Contact {
+        times_marked(marks, each, contact) - times_marked(old marks, each, contact)
+          == if makes(@lie(rim, each), contact) { near[..at].count_of(each) } else { 0 }
+      }
+    }
+
     if other <= rim { continue }
     match relation(circle, @rims[other].circle) {
       :apart => {}
@@ -106,7 +160,31 @@ fn Arrangement.mark_larger_rims(self, rim: Int, grid: Grid, edit marks: List<Mar
     }
   }
 
+  prove every other: Int {
+    if @lie(rim, other) != :apart { near.count_of(other) == 1 }
+  }
+
   containers
+}
+
+// How a rim truly lies to a later one. Any other index counts as apart.
+spec fn Arrangement.lie(self, rim: Int, other: Int) -> Relation {
+  if not 0 <= rim < other < @rims.size { return :apart }
+  true_relation(@rims[rim].circle, @rims[other].circle)
+}
+
+spec fn contains(lie: Relation) -> Bool { lie is :nested | :tangent_inside }
+
+spec fn makes(lie: Relation, contact: Contact) -> Bool {
+  if contact == :touches { lie is :tangent_outside | :tangent_inside } else { lie == :crossing }
+}
+
+spec fn times_marked(marks: [Mark], other: Int, contact: Contact) -> Int {
+  marks.count(mark => mark.other == other and mark.contact == contact)
+}
+
+spec fn is_grid_of(grid: Grid, rims: [Rim]) -> Bool {
+  grid.circles.size == rims.size and every at, rim in rims { grid.circles[at] == rim.circle }
 }
 
 // Sorts a rim's marks by angle, and returns a stop for each different point among them.

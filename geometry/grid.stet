@@ -67,7 +67,11 @@ pub fn Grid.larger_near(self, circle: Circle) -> List<Int> {
   found
 }
 
-pub spec fn is_larger_neighbor(circle: Circle, other: Circle) -> Bool {
+pub spec fn once_if(holds: Bool) -> Int {
+  if holds { 1 } else { 0 }
+}
+
+spec fn is_larger_neighbor(circle: Circle, other: Circle) -> Bool {
   opaque
   other.radius >= circle.radius and true_relation(circle, other) != :apart
 }

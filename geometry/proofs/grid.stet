@@ -2,10 +2,6 @@
 
 part of grid
 
-pub spec fn once_if(holds: Bool) -> Int {
-  if holds { 1 } else { 0 }
-}
-
 spec fn lists_levels(levels: [Level], circles: [Circle]) -> Bool {
   (every at in 0..levels.size { not levels[..at].has(levels[at]) })
     and every circle in circles { levels.has(level_of(circle)) }
