@@ -54,8 +54,6 @@ pub fn Arrangement.new(circles: [Circle]) -> Arrangement {
   grid = Grid(arrangement.rims.map(rim => rim.circle))
   var marks_by_rim = List.filled(count, List<Mark>()), entered_at = List.filled(count, -1)
   for rim in 0..count {
-    invariant is_by_size(arrangement.rims) and is_grid_of(grid, arrangement.rims)
-
     var marks = replace(edit marks_by_rim[rim], [])
     containers = arrangement.mark_larger_rims(rim, grid, edit marks)
     stops = arrangement.add_vertices(rim, edit marks)
@@ -75,11 +73,8 @@ fn distinct_rims(circles: [Circle]) -> List<Rim> {
   }
 
   var order = List.filled_by(circles.size, disk => disk), rims = List<Rim>()
-  spec unsorted = order
   order.sort_by(disk => (circles[disk].radius, circles[disk].x, circles[disk].y))
-  prove every disk in 0..circles.size { order.has(disk) } by { prove unsorted[disk] == disk }
   for at, disk in order {
-    invariant is_by_size(rims)
     invariant every rim in rims {
       rim.circle.radius > 0
         and every later in at..order.size { not is_before(circles[order[later]], rim.circle) }

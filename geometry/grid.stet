@@ -25,7 +25,6 @@ pub fn Grid.new(circles: [Circle]) -> Grid {
 
   var levels = List<Level>(), cells = Map<Cell, List<Int>>()
   for index, circle in circles {
-    invariant lists_levels(levels, circles[..index])
     invariant files_each_once(cells, circles[..index])
 
     _ = levels.push_unique(level_of(circle))
@@ -61,7 +60,6 @@ pub fn Grid.larger_near(self, circle: Circle) -> List<Int> {
     if is_larger_neighbor(circle, other) { found.count_of(index) == 1 }
   } by {
     neighbors_are_searched(circle, other)
-    prove @levels[..@levels.size].has(home_of(other).level)
   }
 
   found

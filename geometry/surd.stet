@@ -63,9 +63,6 @@ pub fn Surd.compare(self, other: Surd) -> Int {
   spec w = @whole.value() - other.whole.value()
   proof doubled_product(w, @coefficient.value(), @radicand.value())
   prove difference_of_squares.root_signed_square() == 4 * signed_square(w) * @root_signed_square()
-  prove difference_of_squares.whole.value()
-    == w * w + @root_signed_square().abs() - other.root_signed_square().abs()
-  prove left_sign == sign_of(signed_square(w) + @root_signed_square())
   left_sign * difference_of_squares.sign()
 }
 
@@ -120,7 +117,6 @@ pub fn Surd.times(self, factor: Integer) -> Surd {
   claim result.whole.value() == @whole.value() * factor.value()
   claim result.root_signed_square() == @root_signed_square() * signed_square(factor.value())
 
-  proof signed_square_of_product(@coefficient.value(), factor.value())
   Surd { ..self, whole: @whole.mul(factor), coefficient: @coefficient.mul(factor) }
 }
 

@@ -48,9 +48,12 @@ proof fn neighbors_are_searched(circle: Circle, other: Circle) {
 
   if is_larger_neighbor(circle, other) {
     reach = circle.radius + other.radius
+
+    // Along each axis, the centers are at most the larger circle's width apart.
     leg_is_shorter(circle.x - other.x, circle.y - other.y, reach)
+
+    // The same goes for y.
     leg_is_shorter(circle.y - other.y, circle.x - other.x, reach)
-    levels_grow(circle, other)
     cells_are_wide(other, circle.x, other.x)
     cells_are_wide(other, circle.y, other.y)
   }
@@ -62,16 +65,10 @@ proof fn leg_is_shorter(a: Int, b: Int, c: Int) {
   claim a.abs() <= c
 }
 
-proof fn levels_grow(small: Circle, large: Circle) {
-  require small.radius <= large.radius
-
-  claim level_of(small) <= level_of(large)
-}
-
 proof fn cells_are_wide(circle: Circle, a: Int, b: Int) {
   require (a - b).abs() <= 2 * circle.radius,
     Int.min_value() <= a <= Int.max_value(),
     Int.min_value() <= b <= Int.max_value()
 
-  claim ((a >> level_of(circle)) - (b >> level_of(circle))).abs() <= 1 by { cases level_of(circle) }
+  claim ((a >> level_of(circle)) - (b >> level_of(circle))).abs() <= 1
 }

@@ -23,9 +23,6 @@ proof fn formula_is_right(meeting: Meeting, point: ExactPoint) {
 
   if meeting.is_real() {
     herons_formula(d, r, s)
-    prove (meeting.circle.x - meeting.other.x) * (meeting.circle.x - meeting.other.x)
-        + (meeting.circle.y - meeting.other.y) * (meeting.circle.y - meeting.other.y)
-      == d
     prove d > 0 and (side == 0) == (n == 0)
     right_triangle(point, x, y, side, along, 0, 0, r)
     right_triangle(point, x, y, side, along - d * 2, x, y, s)
@@ -38,6 +35,7 @@ proof fn herons_formula(d: Int, r: Int, s: Int) {
 
   claim sign_of(n) == sign_of((r + s) * (r + s) - d) * sign_of(d - (r - s) * (r - s))
 
+  // It factors into the two differences that `relation` looks at.
   prove n == ((r + s) * (r + s) - d) * (d - (r - s) * (r - s))
   surd.sign_of_product((r + s) * (r + s) - d, d - (r - s) * (r - s))
 }
@@ -66,6 +64,5 @@ proof fn right_triangle(
 
   claim point.is_on(center_x, center_y, r)
 
-  prove (along * along + n) * (x * x + y * y) == 4 * (x * x + y * y) * r * r * (x * x + y * y)
   prove has_length(along * x, y * -side, along * y, x * side, n, r * scale)
 }

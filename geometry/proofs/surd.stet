@@ -17,7 +17,6 @@ proof fn order_follows_bounds(u: Int, v: Int, s: Int, t: Int) {
   signed_square_grows(w + v, w)
   signed_square_grows(w * w + s.abs() - t.abs(), w * w + s.abs() - v * v)
   prove signed_square(-u) == -signed_square(u)
-  prove signed_square(w - v) == -signed_square(u)
 }
 
 proof fn signed_square_grows(a: Int, b: Int) {
@@ -30,19 +29,13 @@ proof fn difference_of_squares(w: Int, v: Int, s: Int) {
     == sign_of(signed_square(w - v) + s) * sign_of(signed_square(w + v) + s)
 
   prove signed_square(2 * w) == 4 * signed_square(w)
-  prove (w - v) * (w + v) == w * w - v * v
 
   if s >= 0 {
     product_of_sums(w - v.abs(), w + v.abs(), s)
   } else {
     product_of_sums(-w - v.abs(), -w + v.abs(), -s)
-    signed_square_is_odd(2 * w)
-    signed_square_is_odd(w - v)
-    signed_square_is_odd(w + v)
   }
 }
-
-proof fn signed_square_is_odd(n: Int) { claim signed_square(-n) == -signed_square(n) }
 
 // (a + x) * (b + x) is (s + a * b) + (a + b) * x, and has the product of its factors' signs.
 proof fn product_of_sums(a: Int, b: Int, s: Int) {
@@ -52,26 +45,20 @@ proof fn product_of_sums(a: Int, b: Int, s: Int) {
     == sign_of(signed_square(a) + s) * sign_of(signed_square(b) + s)
 
   whole = s + a * b
-  root_squared = (a + b) * (a + b) * s
-  prove whole * whole - root_squared == (s - a * a) * (s - b * b)
+
+  // The difference of the two terms' squares factors, which shows which of them is larger.
+  prove whole * whole - (a + b) * (a + b) * s == (s - a * a) * (s - b * b)
   sign_of_product(s - a * a, s - b * b)
-  sign_of_product((a + b) * (a + b), s)
   sign_of_product(a + b, a + b)
   sign_of_product(whole, whole)
   sign_of_product(a, a)
-  sign_of_product(b, b)
   sign_of_product(a, b)
-  sign_of_product(a, a + b)
-  sign_of_product(b, a + b)
-  prove signed_square(a + b) * s == if a + b < 0 { -root_squared } else { root_squared }
 }
 
 pub proof fn sign_of_product(a: Int, b: Int) { claim sign_of(a * b) == sign_of(a) * sign_of(b) }
 
 proof fn signed_square_of_product(a: Int, b: Int) {
   claim signed_square(a * b) == signed_square(a) * signed_square(b)
-
-  sign_of_product(a, b)
 }
 
 proof fn order_ignores_scale(w: Int, s: Int, t: Int, scale: Int) {
@@ -88,7 +75,6 @@ proof fn order_ignores_scale(w: Int, s: Int, t: Int, scale: Int) {
   sign_of_product(signed_square(w) + s, k)
   sign_of_product(signed_square(whole) + 4 * signed_square(w) * s, k * k)
   prove signed_square(w * scale) == signed_square(w) * k
-  prove signed_square(w * scale) + s * k == (signed_square(w) + s) * k
   prove (s * k).abs() == s.abs() * k and (t * k).abs() == t.abs() * k
   prove w * scale * (w * scale) + (s * k).abs() - (t * k).abs() == whole * k
   prove signed_square(whole * k) == signed_square(whole) * k * k
@@ -98,9 +84,6 @@ proof fn order_ignores_scale(w: Int, s: Int, t: Int, scale: Int) {
 
 proof fn doubled_product(w: Int, c: Int, n: Int) {
   claim signed_square(w * c * 2) * n == 4 * signed_square(w) * (signed_square(c) * n)
-
-  signed_square_of_product(w, c)
-  signed_square_of_product(w * c, 2)
 }
 
 // This is `fractions_agree` for a / b_factor and b / a_factor, compared by cross-multiplying.
@@ -128,9 +111,6 @@ pub proof fn scaled_fractions_agree(
   w = a.whole.value() * a_factor - b.whole.value() * b_factor
   side_ignores_scale(a.root_signed_square() * denominator * denominator, u, a_factor)
   side_ignores_scale(b.root_signed_square() * denominator * denominator, v, b_factor)
-  prove v * b_factor - u * a_factor == w * denominator
-  prove sign_of(s * denominator * denominator - signed_square(u * a_factor)) == a_side
-  prove sign_of(t * denominator * denominator - signed_square(v * b_factor)) == b_side
   order_ignores_scale(w, s, t, denominator)
   order_follows_bounds(
     u * a_factor,
@@ -145,7 +125,4 @@ proof fn side_ignores_scale(s: Int, u: Int, scale: Int) {
 
   claim sign_of(s * signed_square(scale) - signed_square(u * scale))
     == sign_of(s - signed_square(u))
-
-  signed_square_of_product(u, scale)
-  sign_of_product(s - signed_square(u), signed_square(scale))
 }
