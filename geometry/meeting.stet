@@ -6,7 +6,7 @@ import big { Integer }
 import math { tau }
 import vectors { Vec2 }
 import ./circle { Circle, is_modest, square, true_relation }
-import ./surd { Surd, sign_of }
+import ./surd { Surd, sign_of, signed_square }
 
 pub type Vector = Vec2<F64>
 
@@ -192,6 +192,19 @@ pub proof fn angles_agree(a: ExactPoint, b: ExactPoint, numerator: Int, denomina
     numerator,
     denominator,
   )
+}
+
+// Points in the same half whose x's have equal terms are the same point. With `angles_agree`, that
+// covers every pair.
+pub proof fn one_point_has_one_angle(a: ExactPoint, b: ExactPoint) {
+  spec a_scale = a.denominator.value()
+  spec b_scale = b.denominator.value()
+
+  require a.is_upper() == b.is_upper(), a.x.whole.value() * b_scale == b.x.whole.value() * a_scale
+  require a.x.root_signed_square() * signed_square(b_scale)
+    == b.x.root_signed_square() * signed_square(a_scale)
+
+  claim a.compare_angle(b) == 0
 }
 
 // Says whether the point's angle is at least 0 and less than pi.
