@@ -6,7 +6,7 @@
 
 ## Rules that must always hold
 1. Tangent, nested and identical circles are recognized exactly, however large the numbers are.
-2. The area at a depth is the true area of the ground that at least that many disks cover.
+2. The area at a depth is the true area of the ground that at least that many disks cover, to within a billionth, however thin that ground is.
 3. Every boundary loop closes, and has its depth's ground on its left and shallower ground on its right.
 4. Area never grows as the required depth rises.
 5. A disk wholly inside another adds nothing to the union, but still counts toward deeper coverage.
