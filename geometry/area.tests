@@ -3,7 +3,9 @@
 
 import ./circle { Circle }
 import ./cycles { Tracer, edges_by_depth }
-import ./samples { awkward, circles, frame }
+import ./fine
+import ./places { true_place }
+import ./samples { awkward, circles, frame, studded }
 
 fn expect_honest_bounds(all: [Circle]) {
   arrangement = Arrangement(all)
@@ -27,6 +29,8 @@ test "a float area is within its error bound, from any origin" (seed: u64) {
   expect_honest_bounds(awkward(seed))
 }
 
+test "that holds for long edges between specks" (seed: u64) { expect_honest_bounds(studded(seed)) }
+
 test "that holds for whole circles, where only the segment is rounded" {
   expect_honest_bounds(
     circles(List.filled_by(40, at => (0, 0, 1_000_000_007 * (at + 1) + at * at)))
@@ -42,6 +46,26 @@ test "that holds for a speck whose corners floats put at one place" {
     (0, unit, unit),
     (-3 * unit, -4 * unit, 5 * unit + 12),
   ]))
+}
+
+// Seen from its own start, an edge sweeps just its segment. So no other edge's slack can cover it.
+fn expect_honest_segments(all: [Circle]) {
+  arrangement = Arrangement(all)
+  for edge in arrangement.edges {
+    start = true_place(arrangement, edge.rim, edge.from)
+    end = true_place(arrangement, edge.rim, edge.to)
+    turn = end.angle().sub(start.angle())
+    radius = fine.whole(arrangement.rims[edge.rim].circle.radius)
+    sector = radius.mul(radius).mul(if turn.sign() > 0 { turn } else { turn.add(fine.tau) })
+    triangle = start.x.mul(end.y).sub(start.y.mul(end.x)).shr(fine.places)
+    (segment, error) = swept_from(arrangement, edge.from, edge)
+    expect fine.miss(2.0 * segment, sector.sub(triangle)) <= 2.0 * error
+  }
+}
+
+test "each edge's segment is within its own error bound" (seed: u64) {
+  expect_honest_segments(studded(seed))
+  expect_honest_segments(awkward(seed))
 }
 
 test "what's rounded away from a sum is kept, whichever term is larger" {

@@ -1,5 +1,6 @@
 // Circles for the tests to share.
 
+import math { tau }
 import random
 import ./circle { Circle }
 
@@ -77,6 +78,22 @@ pub fn fan(seed: u64) -> List<Circle> {
     for _ in 0..[0, 0, 0, 2, 2, 1][rng.below(6)] { (x, y) = (-y, x) }
     Circle { x, y, radius: (p * p + q * q) * unit + [0, 0, 0, 0, 1, -1][rng.below(6)] }
   })
+}
+
+// Returns a large circle with specks along its rim, at gaps of every size. Its edges end on the
+// specks, so floats place their ends very well, and there's no slack to hide their other errors.
+pub fn studded(seed: u64) -> List<Circle> {
+  var rng = random.new(seed)
+  radius = (1 << 40) + rng.below(1 << 40)
+  var all = circles([(0, 0, radius)]), angle = tau * rng.float()
+  for _ in 0..4 {
+    angle += (1.0 + rng.float()) / F64(1 << rng.below(10))
+    x = (F64(radius) * angle.cos()).to_int() else panic("it's finite")
+    y = (F64(radius) * angle.sin()).to_int() else panic("it's finite")
+    all.push(Circle { x, y, radius: 3 })
+  }
+
+  all
 }
 
 // Returns circles whose numbers have any count of digits.
