@@ -29,7 +29,20 @@ test "a float area is within its error bound, from any origin" (seed: u64) {
   expect_honest_bounds(awkward(seed))
 }
 
-test "that holds for long edges between specks" (seed: u64) { expect_honest_bounds(studded(seed)) }
+test "that holds for long edges between specks, even from far away" (seed: u64) {
+  expect_honest_bounds(studded(seed) + circles([(3 << 60, -(1 << 61), 1)]))
+}
+
+test "that holds where floats misplace corners by more than usual" {
+  expect_honest_bounds(circles([
+    (-447608492739724, -1043640888678, 39085003),
+    (182869697388270, 1512104004162073, 1639243322786748),
+    (-447608503683542, 9006155576330708, 9007199254741002),
+    (-40980005150017986, -1043678410287, 40532396646334494),
+    (-68001602914240976, 36027753340553666, 76561193665298460),
+    (-447608503683547, 33662023679825034, 33663067358235335),
+  ]))
+}
 
 test "that holds for whole circles, where only the segment is rounded" {
   expect_honest_bounds(
