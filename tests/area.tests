@@ -39,6 +39,11 @@ test "a label can't be used twice" {
   expect disks.cover(twins) fails DuplicateLabel { label: "a" }
 }
 
+test "a refusal names a label that really is used twice" {
+  all = ["gate", "oak", "shed", "oak", "pond"].map(label => Disk { label, x: 0, y: 0, radius: 1 })
+  expect disks.cover(all) fails DuplicateLabel { label: "oak" }
+}
+
 fn expect_true_areas(all: [Circle]) {
   coverage = disks.cover(labeled(all))
   cells = model.cells(all)
