@@ -93,3 +93,11 @@ test "that holds for rims of very different sizes through one point" {
     (65970697666560, 35184372088832, 74766790688768),
   ]))
 }
+
+test "that holds where floats put one point at two angles, 1.8e-15 apart" {
+  expect_true_order(circles([
+    (995691125009377, 1533988714130664, 1828803486299905),
+    (1363008748643008, -3062489107422456, 3352108647099400),
+    (30521455890347415, -98396421009304888, 103021429504287113),
+  ]))
+}
