@@ -72,6 +72,10 @@ fn distinct_rims(circles: [Circle]) -> List<Rim> {
     (circle.radius > 0) == result.any(rim => rim.circle == circle)
   }
 
+  // Depths are counted from these lists, so no copy of a disk may be dropped, repeated or made up.
+  claim every rim in result { lists_only_its_own(rim, circles) }
+  claim every disk, circle in circles { times_listed(result, disk) == once_if(circle.radius > 0) }
+
   var order = List.filled_by(circles.size, disk => disk), rims = List<Rim>()
   order.sort_by(disk => (circles[disk].radius, circles[disk].x, circles[disk].y))
   for at, disk in order {
@@ -84,6 +88,12 @@ fn distinct_rims(circles: [Circle]) -> List<Rim> {
       circles[done].radius == 0 or rims.any(rim => rim.circle == circles[done])
     }
 
+    invariant every rim in rims { lists_only_its_own(rim, circles) }
+    invariant every each in 0..circles.size {
+      times_listed(rims, each)
+        == if circles[each].radius > 0 { order[..at].count_of(each) } else { 0 }
+    }
+
     circle = circles[disk]
     if circle.radius == 0 { continue }
     if rims.last()?.circle != circle { rims.push(Rim { circle }) }
@@ -92,6 +102,13 @@ fn distinct_rims(circles: [Circle]) -> List<Rim> {
 
   rims
 }
+
+spec fn lists_only_its_own(rim: Rim, circles: [Circle]) -> Bool {
+  rim.disks.size > 0
+    and every disk in rim.disks { 0 <= disk < circles.size and circles[disk] == rim.circle }
+}
+
+spec fn times_listed(rims: [Rim], disk: Int) -> Int { rims.sum(rim => rim.disks.count_of(disk)) }
 
 // The order is strict, so no two rims are the same circle.
 spec fn is_by_size(rims: [Rim]) -> Bool {
