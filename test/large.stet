@@ -71,7 +71,40 @@ fn check(name: Str, all: [Disk]) {
   Console.print("{name}: {all.size} disks, {arcs} arcs; {times}")
 }
 
+// Totals can balance with the wrong loops or losses, so this layout has its answers worked out by
+// hand. Each disk overlaps only the four beside it, which leaves a hole in every square.
+fn check_net(side: Size) {
+  all = List.filled_by(side * side, at => disk(at, at % side * 8, at / side * 8, 5))
+  coverage = disks.cover(all)
+  (whole, lens) = (25.0 * pi, 50.0 * F64(3).atan2(4.0) - 24.0)
+  lenses = 2 * side * (side - 1)
+  expect_area("the union", coverage.area(), F64(all.size) * whole - F64(lenses) * lens)
+  expect_area("depth 2", coverage.area(2), F64(lenses) * lens)
+
+  loops = coverage.outline()
+  holes = loops.filter(ring => ring.is_hole)
+  if loops.size != holes.size + 1 or holes.size != (side - 1) * (side - 1) {
+    panic("net: {holes.size} of the {loops.size} loops are holes")
+  }
+
+  if coverage.max_depth() != 2 or coverage.outline(2).size != lenses {
+    panic("net: the ground that's deeper than 1 isn't just the lenses")
+  }
+
+  for hole in holes { expect_area("a hole", hole.area, 64.0 - whole + 2.0 * lens) }
+  for one in all {
+    neighbors = 4 - [one.x, one.y].count(at => at == 0 or at == 8 * (side - 1))
+    lost = coverage.loss(one.label) else panic("every disk has a loss")
+    expect_area("a loss", lost, whole - F64(neighbors) * lens)
+  }
+}
+
+fn expect_area(name: Str, found: F64, wanted: F64) {
+  if not (found - wanted).abs() <= 1e-9 * wanted { panic("net: {name} is {found}, not {wanted}") }
+}
+
 fn main() {
+  check_net(400)
   check("scattered", scattered(200_000, 1_000_000, 2_500))
   check("heaped", scattered(1_000, 1_000, 1_000))
   check("huge", scattered(300, Int.max_value(), Int.max_value()))
