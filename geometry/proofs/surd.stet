@@ -16,7 +16,6 @@ proof fn order_follows_bounds(u: Int, v: Int, s: Int, t: Int) {
   signed_square_grows(w, -u)
   signed_square_grows(w + v, w)
   signed_square_grows(w * w + s.abs() - t.abs(), w * w + s.abs() - v * v)
-  prove signed_square(-u) == -signed_square(u)
 }
 
 proof fn signed_square_grows(a: Int, b: Int) {
@@ -49,10 +48,8 @@ proof fn product_of_sums(a: Int, b: Int, s: Int) {
   // The difference of the two terms' squares factors, which shows which of them is larger.
   prove whole * whole - (a + b) * (a + b) * s == (s - a * a) * (s - b * b)
   sign_of_product(s - a * a, s - b * b)
-  sign_of_product(a + b, a + b)
   sign_of_product(whole, whole)
   sign_of_product(a, a)
-  sign_of_product(a, b)
 }
 
 pub proof fn sign_of_product(a: Int, b: Int) { claim sign_of(a * b) == sign_of(a) * sign_of(b) }
