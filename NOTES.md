@@ -2,7 +2,10 @@
 
 ## Open questions
 - **Is a removed disk's loss measured on the union, or at every depth?** The spec could mean either, so `loss` takes a depth, which is 1 (the union) unless another is given.
-- **Are disks that only touch one shape?** The spec doesn't say. Here they aren't: tangent disks get a loop each, and the gap in a ring of disks that only touch isn't a hole. Areas are the same either way.
+- **Are disks that only touch one shape?** The spec doesn't say. Here they aren't: tangent disks get a loop each, and the gap in a ring of disks that only touch isn't a hole. A ring of overlapping disks keeps its hole if one of its links only touches, and loses it if two do. Areas are the same either way.
+- **Do a loop's corners have to be as accurate as its area?** The spec doesn't say. Here they're floats, whose error grows with the radius. A triangle of area 150 between disks of radius 2^60 gets that area, but all three of its corners come back as (0, 0). Each could be worked out in big integers instead, at a cost in time.
+- **Should a hole say which piece of ground it's in?** The spec doesn't ask. Here an outline is a flat list, so a caller has to match holes to pieces, and for a very thin piece, subtracting their areas cancels.
+- **Does every depth have to be worked out at once?** The spec asks for each, so `cover` traces them all. Tracing one on request would spare a caller who has many copies of each disk and only wants the union.
 
 ## Rules that must always hold
 1. Tangent, nested and identical circles are recognized exactly, however large the numbers are.

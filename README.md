@@ -43,17 +43,20 @@ demo/main.stet reports on a lawn's sprinklers, and shows how to draw the loops a
 ## Accuracy and speed
 Which circles touch, which crossings coincide and what order they come in are all decided exactly. Floats make the clear calls, and big integers make the close ones.
 
-The numbers that come back are floats. Each depth's area, each loss and each loop's area is within a billionth of its own size, even for a speck between huge disks, and is usually far closer. The area at a depth is that of its loops less its holes, but take it from `area`, since for a thin frame your own subtraction would cancel. A point's coordinate is off by at most 3e-16 of itself plus 2e-15 of its disk's radius, so a very short arc can seem to have no length.
+The numbers that come back are floats. Each depth's area, each loss and each loop's area is within a billionth of its own size, even for a speck between huge disks, and is usually far closer. The area at a depth is that of its loops less its holes, but take it from `area`, since for a thin frame your own subtraction would cancel. A point's coordinate is off by at most 3e-16 of itself plus 2e-15 of its disk's radius, so a very short arc can seem to have no length. Corners can be a whole unit out once a radius passes 5e14.
 
-Time and memory grow with the number of disks and of overlapping pairs. `cover` takes about 2 s for 200,000 scattered disks with 1.6 million arcs, and 0.4 s for a heap of 1,000 with 1.1 million (test/large.stet).
+Time and memory grow with the number of disks and of overlapping pairs. `cover` takes about 2 s for 200,000 scattered disks with 1.6 million arcs, and 0.4 s for a heap of 1,000 with 1.1 million (test/large.stet). Three things cost more than that suggests:
+- A small disk is also compared with each larger one that it's near, within about eleven of that one's radii. So 200,000 small disks just outside 5,000 nested ones take 11 s, and 0.5 s if they're far away.
+- Ground that's very thin or long for its disks' size is measured in big integers, at about 10 µs an arc. A grid of 200,000 disks that only just closes its gaps takes 10 s, and a chain of 3 million takes a minute, where 1 million take 2 s.
+- `cover` traces every depth, and each copy of a disk adds one. So 100,000 disks on 961 crowded centers take 30 s and 2.7 GB, where one on each center takes 0.5 s.
 
 ## What's proved
 - `relation_to` gives the textbook answer for any two disks, with no rounding or overflow. Disks that share a point with integer coordinates are never called apart, and a disk that's called inside another has no such point outside it.
-- No pair of disks is missed. Each different circle with a radius gets exactly one rim, and each rim finds just the rims at least as large that cross it, touch it or contain it, once each. Passing those crossings back to the larger rim, and counting depths from them, are only tested.
+- No pair of disks is missed. Each disk with a radius is counted once, on the one rim that it shares with its copies. Each rim finds just the rims at least as large that cross it, touch it or contain it, once each. Passing those crossings back to the larger rim, and counting depths from them, are only tested.
 - The exact form of a point where two circles cross or touch lies on both, and a crossing is on the correct side of the line between their centers.
-- The exact comparisons are right. A number with a square root in it gets its true sign, and two such numbers, or two exact points of a rim, get their true order. Claims have no square roots, so this is stated through fractions: a comparison agrees with every fraction that lies between its numbers, and numbers with equal terms compare as equal. Choosing which calls are close enough to need this, and sorting by it, are only tested.
+- The exact comparisons are right. A number with a square root in it gets its true sign, and two such numbers, or two exact points of a rim, get their true order. Claims have no square roots, so this is stated through fractions: a comparison agrees with every fraction that lies between its numbers, and numbers with equal terms compare as equal. Choosing which calls are close enough to need this, sorting by it, and the exact test of which way a loop turns are only tested.
 - The area that's returned is never negative, and never grows as the depth rises. Where rounding would put two depths the wrong way around, the shallower gets the deeper one's area, which raises it by at most three billionths.
-- `cover` refuses a list exactly when two of its labels are the same.
+- `cover` refuses a list exactly when two of its labels are the same. Which label it names is only tested.
 
 These cover the calls that return, and rely on the claims of Stet's big integers. That no call panics is only tested.
 
@@ -63,6 +66,6 @@ A call panics if one of these fails.
 - Each depth's measured area is positive, and no deeper one's is more than three billionths above it. The proof that area never grows rests on this check, and doesn't show that the measurements are right.
 
 ## What's only tested
-- Areas and losses. Small, crowded layouts are compared with a model that integrates strip by strip (tests/model.tests). That includes a disk inside another adding nothing to the union, while it counts at depth 2. Layouts of up to eight disks of any size are compared, to a billionth, with a model in 640-bit arithmetic (tests/fine_model.tests). Large layouts are only checked by totals that have to balance.
+- Areas and losses. Small, crowded layouts are compared with a model that integrates strip by strip (tests/model.tests). That includes a disk inside another adding nothing to the union, while it counts at depth 2. Layouts of up to eight disks of any size are compared, to a billionth, with a model in 640-bit arithmetic (tests/fine_model.tests). One large grid is compared with answers that were worked out by hand, and other large layouts are only checked by totals that have to balance.
 - Which loops there are. Small layouts have their pieces of ground counted by the first model. At any size, the order of the crossings on each rim, each turn from one rim to another, and each arc's ends and sweep are compared with 640-bit arithmetic.
 - The error bounds that decide when floats are trusted: on an angle, on an area in floats, and on an area in big integers. Each is compared with the true error, on disks that are huge, nearly coincide or cross at tiny angles.
