@@ -1,24 +1,30 @@
 # Notes
 
 ## Open questions
-- **Is a removed disk's loss measured on the union, or at every depth?** The spec could mean either, so `loss` takes a depth, which is 1 (the union) unless another is given.
-- **Are disks that only touch one shape?** The spec doesn't say. Here they aren't: tangent disks get a loop each, and the gap in a ring of disks that only touch isn't a hole. A ring of overlapping disks keeps its hole if one of its links only touches, and loses it if two do. Areas are the same either way.
-- **Do a loop's corners have to be as accurate as its area?** The spec doesn't say. Here they're floats, whose error grows with the radius. A triangle of area 150 between disks of radius 2^60 gets that area, but all three of its corners come back as (0, 0). Each could be worked out in big integers instead, at a cost in time.
-- **Should a hole say which piece of ground it's in?** The spec doesn't ask. Here an outline is a flat list, so a caller has to match holes to pieces, and for a very thin piece, subtracting their areas cancels.
-- **Does every depth have to be worked out at once?** The spec asks for each, so `cover` traces them all. Tracing one on request would spare a caller who has many copies of each disk and only wants the union.
+None.
 
 ## Rules that must always hold
-1. Tangent, nested and identical circles are recognized exactly, however large the numbers are.
-2. The area at a depth is the true area of the ground that at least that many disks cover, to within a billionth, however thin that ground is.
-3. Every boundary loop closes, and has its depth's ground on its left and shallower ground on its right.
-4. Area never grows as the required depth rises.
-5. A disk wholly inside another adds nothing to the union, but still counts toward deeper coverage.
-6. A disk's loss is what the area would shrink by if that disk alone were removed.
+1. Tangent, nested and identical circles are recognized exactly, however large the numbers are. So is whether a rim touches a side of a plot, crosses it or passes through a corner.
+2. The area at a depth is the true area of the ground that at least that many disks cover. With a plot, only ground in the plot counts, for outlines, losses and the deepest depth too.
+3. Every area and loss is within a billionth of its own size, however thin the ground is. Where there's no such ground, it's exactly 0, with no loops.
+4. Every boundary loop closes, and has the ground that was asked for on its left, and other ground on its right.
+5. At every depth, each bit of a plot is either covered or short, and never both, so the two areas add up to the plot's.
+6. As the required depth rises, covered area never grows and short area never shrinks.
+7. A disk wholly inside another adds nothing to the union, but still counts toward deeper coverage.
+8. A disk's loss is what the area would shrink by if that disk alone were removed.
 
 ## Other rules
+- A loss is offered at every depth, which is 1 (the union) unless another is given.
+- Disks that only touch are separate shapes. Tangent disks get a loop each, and the gap in a ring of disks that only touch isn't a hole. A ring of overlapping disks keeps its hole if one of its links only touches, and loses it if two do.
+- A loop's corners have the accuracy that README.md states, and needn't be as accurate as its area. A triangle of area 150 between disks of radius 2^60 may have all three corners at (0, 0).
+- An outline is a flat list. A hole doesn't say which piece of ground it's in.
+- Every depth may be worked out at once, even for a caller who only wants the union.
 - A disk with radius 0 is accepted. It covers nothing, has no arcs, and its loss is 0. To `relation_to` it's a point, which is `tangent_outside` a disk whose rim it lies on.
-- Beyond the deepest depth, the area and every loss are 0, and the outline is empty.
-- Each piece of ground has one loop around it and one for each of its holes. No loop touches itself, so a hole that reaches the outside at a single point is still a hole.
-- An arc goes on until the boundary moves to another circle. A whole circle is one arc, from angle 0.
+- Beyond the deepest depth, the area and every loss are 0, and the outline is empty. All of a plot is short there.
+- Each piece of ground, covered or short, has one loop around it and one for each of its holes. Pieces that meet only at points get a loop each. No loop touches itself, so a hole that reaches the outside at a single point is still a hole.
+- An arc goes on until the boundary leaves its circle, and a straight piece until the boundary leaves its line, even if it passes from one polygon to another. A whole circle is one arc, from angle 0, whichever way it runs.
 - Where identical disks share a rim, its arcs name the one that was given first.
-- Loops come in no promised order, and start at any of their arcs. The same input always gives the same output.
+- Loops come in no promised order, and start at any of their arcs or straight pieces. The same input always gives the same output.
+- A plot is the ground inside its fence and outside every cut-out. Cut-outs may touch or overlap each other, run along the fence or reach over it, and may split the plot or leave none. They don't block spray, and a disk's center may lie anywhere.
+- A polygon may run in either direction, and may have a corner partway along a straight side. A corner that's repeated at once, or a last one that repeats the first, counts once.
+- A polygon is refused if it has fewer than three different corners, or if its sides cross, overlap or touch anywhere but where one ends and the next begins. The refusal names the fence if that's faulty, and otherwise the first faulty cut-out, even one that lies off the plot.
