@@ -1,0 +1,87 @@
+// The straight sides of polygons with integer corners, and exactly how points and other sides lie
+// to them.
+
+import big { Integer }
+import ./surd { sign_of }
+
+pub data Corner { x: Int, y: Int }
+
+// The way from one corner to another, which may be further than an Int can say.
+pub data Step { x: i128, y: i128 }
+
+pub data Side { start: Corner, end: Corner }
+
+pub fn Corner.to(self, other: Corner) -> Step {
+  Step { x: i128(other.x) - @x, y: i128(other.y) - @y }
+}
+
+// Returns the step turned a quarter turn to the left.
+pub fn Step.left(self) -> Step { Step { x: -@y, y: @x } }
+
+pub fn Step.is_within(self, limit: i128) -> Bool { -limit <= @x <= limit and -limit <= @y <= limit }
+
+pub fn Step.dot(self, other: Step) -> Integer {
+  claim result.value() == @x * other.x + @y * other.y
+
+  product(@x, other.x).add(product(@y, other.y))
+}
+
+pub fn Step.cross(self, other: Step) -> Integer {
+  claim result.value() == @x * other.y - @y * other.x
+
+  product(@x, other.y).sub(product(@y, other.x))
+}
+
+fn product(a: i128, b: i128) -> Integer {
+  claim result.value() == a * b
+
+  Integer.from_i128(a).mul(Integer.from_i128(b))
+}
+
+// Two products of numbers up to this size can be subtracted in an i128.
+const modest_limit = Int.max_value()
+
+// Returns 1 if the other step heads to the left of this one, -1 if it heads to the right, and 0 if
+// they're parallel.
+pub fn Step.turn_to(self, other: Step) -> Int {
+  claim result == sign_of(@x * other.y - @y * other.x)
+
+  if @is_within(modest_limit) and other.is_within(modest_limit) {
+    return Int((@x * other.y - @y * other.x).sign())
+  }
+
+  @cross(other).sign()
+}
+
+pub fn Side.step(self) -> Step { @start.to(@end) }
+
+// Returns 1 if the corner is left of the side's line, -1 if it's right of it, and 0 if it's on it.
+pub fn Side.turn_to(self, corner: Corner) -> Int { @step().turn_to(@start.to(corner)) }
+
+// Says whether two sides share any point, even an end.
+pub fn Side.meets(self, other: Side) -> Bool {
+  @turn_to(other.start) * @turn_to(other.end) <= 0
+    and other.turn_to(@start) * other.turn_to(@end) <= 0
+    and @bounds().overlaps(other.bounds())
+}
+
+// An upright rectangle, with its edges.
+pub data Bounds { low: Corner, high: Corner }
+
+pub fn Side.bounds(self) -> Bounds {
+  Bounds { low: @start, high: @start }.union(Bounds { low: @end, high: @end })
+}
+
+pub fn Bounds.union(self, other: Bounds) -> Bounds {
+  Bounds {
+    low: Corner { x: min(@low.x, other.low.x), y: min(@low.y, other.low.y) },
+    high: Corner { x: max(@high.x, other.high.x), y: max(@high.y, other.high.y) },
+  }
+}
+
+pub fn Bounds.overlaps(self, other: Bounds) -> Bool {
+  @low.x <= other.high.x
+    and other.low.x <= @high.x
+    and @low.y <= other.high.y
+    and other.low.y <= @high.y
+}
