@@ -1,0 +1,74 @@
+// Finds the shapes that a side may meet, without trying them all. The grid can't do that, since a
+// side can be long and thin. So this is a tree of rectangles, each of which holds two smaller ones.
+
+import ./side { Bounds, Corner, Side }
+
+pub type Tree { root: Branch? }
+
+data Branch { bounds: Bounds, contents: Contents }
+type Contents = shape(Int) | halves(Branch, Branch)
+
+// Each shape is known by the index of its bounds.
+pub fn Tree.new(shapes: [Bounds]) -> Tree {
+  var indexes = List.filled_by(shapes.size, index => index)
+  Tree { root: if shapes.is_empty() { none } else { branch_of(shapes, edit indexes) } }
+}
+
+fn branch_of(shapes: [Bounds], edit indexes: [Int]) -> Branch {
+  require indexes.size > 0
+  decreases indexes.size
+
+  if indexes is [only] {
+    return Branch { bounds: shapes[only], contents: :shape(only) }
+  }
+
+  // The shapes are halved across the way that their middles are most spread out.
+  var middles = middle_of(shapes[indexes[0]])
+  for index in indexes { middles = middles.union(middle_of(shapes[index])) }
+  spread = middles.low.to(middles.high)
+  indexes.sort_by_int(index => {
+    middle = middle_of(shapes[index]).low
+    if spread.x >= spread.y { middle.x } else { middle.y }
+  })
+
+  half = indexes.size / 2
+  first = branch_of(shapes, edit indexes[..half])
+  second = branch_of(shapes, edit indexes[half..])
+  Branch { bounds: first.bounds.union(second.bounds), contents: :halves(first, second) }
+}
+
+fn middle_of(bounds: Bounds) -> Bounds {
+  middle = Corner {
+    x: bounds.low.x / 2 + bounds.high.x / 2,
+    y: bounds.low.y / 2 + bounds.high.y / 2,
+  }
+
+  Bounds { low: middle, high: middle }
+}
+
+// Returns each shape whose bounds overlap `within` and reach the side's line.
+pub fn Tree.along(self, side: Side, within: Bounds) -> List<Int> {
+  var found = List<Int>()
+  if @root is some(root) { root.search(side, within, edit found) }
+  found
+}
+
+fn Branch.search(self, side: Side, within: Bounds, edit found: List<Int>) {
+  if not (@bounds.overlaps(within) and reaches_line(@bounds, side)) { return }
+  match @contents {
+    :shape(index) => found.push(index)
+    :halves(first, second) => {
+      first.search(side, within, edit found)
+      second.search(side, within, edit found)
+    }
+  }
+}
+
+fn reaches_line(bounds: Bounds, side: Side) -> Bool {
+  step = side.step()
+  (low, high) = (bounds.low, bounds.high)
+  (left_x, right_x) = if step.y > 0 { (low.x, high.x) } else { (high.x, low.x) }
+  (left_y, right_y) = if step.x > 0 { (high.y, low.y) } else { (low.y, high.y) }
+  side.turn_to(Corner { x: left_x, y: left_y }) >= 0
+    and side.turn_to(Corner { x: right_x, y: right_y }) <= 0
+}

@@ -1,0 +1,24 @@
+import random
+
+fn is_hit(bounds: Bounds, side: Side) -> Bool {
+  (low, high) = (bounds.low, bounds.high)
+  corners = [low, Corner { ..low, x: high.x }, high, Corner { ..low, y: high.y }]
+  bounds.overlaps(Bounds { low: side.start, high: side.start })
+    or [0, 1, 2, 3].any(at => side.meets(Side { start: corners[at], end: corners[(at + 1) % 4] }))
+}
+
+test "a side finds just the rectangles that it shares a point with, once each" (seed: u64) {
+  var rng = random.new(seed)
+  unit = each(1, 1 << 60)
+  corners = List.filled_by(2 * rng.below(30), _ => {
+    Corner { x: (rng.below(16) - 8) * unit, y: (rng.below(16) - 8) * unit }
+  })
+
+  sides = corners.chunks(2).map(ends => Side { start: ends[0], end: ends[1] })
+  tree = Tree(sides.map(side => side.bounds()))
+  indexes = List.filled_by(sides.size, index => index)
+  for side in sides {
+    expect tree.along(side, side.bounds()).sorted()
+      == indexes.filter(index => is_hit(sides[index].bounds(), side))
+  }
+}
