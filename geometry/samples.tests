@@ -1,8 +1,9 @@
-// Circles for the tests to share.
+// Circles and polygons for the tests to share.
 
 import math { tau }
 import random
 import ./circle { Circle }
+import ./side { Corner }
 
 pub fn circles(triples: [(Int, Int, Int)]) -> List<Circle> {
   triples.map(((x, y, radius)) => Circle { x, y, radius })
@@ -131,3 +132,5 @@ pub fn awkward(seed: u64) -> List<Circle> {
   (x, y) = (rng.below(far) - rng.below(far), rng.below(far) - rng.below(far))
   all.map(circle => Circle { ..circle, x: circle.x + x, y: circle.y + y })
 }
+
+pub fn corners(pairs: [(Int, Int)]) -> List<Corner> { pairs.map(((x, y)) => Corner { x, y }) }
