@@ -1,0 +1,152 @@
+// The ground inside a fence and outside every cut-out, and the parts of their sides that bound it.
+
+import big { Integer }
+import ./side { Corner, Side, Step }
+import ./tree { Tree }
+
+// A point where borders end, which is `near` + (x, y) / denominator. `near` is the point rounded
+// toward 0, and the fraction is in its lowest terms, so a point has only one form.
+pub data Node { near: Corner, x: Integer, y: Integer, denominator: Integer }
+
+// A part of a side that runs from one node to another, with the land on its left. Borders only meet
+// at their nodes.
+pub data Border { side: Side, from: Int, to: Int }
+
+pub type Land {
+  // The fence runs counterclockwise and the cut-outs clockwise. So the sides wind once around the
+  // land, and less than once around any other ground.
+  sides: List<Side>,
+  tree: Tree,
+  pub readonly nodes: List<Node> = [],
+  pub readonly borders: List<Border> = [],
+}
+
+// Each polygon is as `sides_of` returns it.
+pub fn Land.new(fence: [Side], cut_outs: [List<Side>]) -> Land {
+  var sides = copy fence
+  for cut_out in cut_outs {
+    for side in reverse cut_out { sides.push(Side { start: side.end, end: side.start }) }
+  }
+
+  var land = Land { sides, tree: Tree(sides.map(side => side.bounds())) }
+  var indexes = Map<Node, Int>()
+  for index, side in sides {
+    for (start, end) in land.bordering_parts(index) {
+      from = indexes.get_or_insert(node_at(side, start), indexes.size)
+      to = indexes.get_or_insert(node_at(side, end), indexes.size)
+      land.borders.push(Border { side, from, to })
+    }
+  }
+
+  land.nodes = indexes.keys()
+  land
+}
+
+// A place that's on no side. It's a hair `ahead` of a corner, and then far less than that `aside`.
+pub data Probe { corner: Corner, ahead: Step, aside: Step }
+
+fn Probe.is_below(self, corner: Corner) -> Bool {
+  (i128(@corner.y), @ahead.y, @aside.y) < (i128(corner.y), 0, 0)
+}
+
+fn Probe.is_left_of(self, side: Side) -> Bool {
+  step = side.step()
+  (side.turn_to(@corner), step.turn_to(@ahead), step.turn_to(@aside)) > (0, 0, 0)
+}
+
+pub fn Land.has(self, probe: Probe) -> Bool { @winding(probe) == 1 }
+
+// Counts how often the sides wind counterclockwise around a place, by where they cross a ray from
+// it.
+fn Land.winding(self, probe: Probe) -> Int {
+  ray = Side { start: probe.corner, end: Corner { ..probe.corner, x: Int.max_value() } }
+  @tree.along(ray, ray.bounds()).sum(index => {
+    side = @sides[index]
+    rise = Int(probe.is_below(side.end)) - Int(probe.is_below(side.start))
+    if (rise > 0) == probe.is_left_of(side) { rise } else { 0 }
+  })
+}
+
+// How far along a side a point is, from 0 at its start to 1 at its end. The denominator is
+// positive.
+data Fraction { numerator: Integer, denominator: Integer }
+
+fn Fraction.is_below(self, other: Fraction) -> Bool {
+  @numerator.mul(other.denominator).compare(other.numerator.mul(@denominator)) < 0
+}
+
+fn whole(n: Int) -> Fraction {
+  Fraction { numerator: Integer.from_int(n), denominator: Integer.from_int(1) }
+}
+
+// Walks along just left of a side, and returns the parts where that's on the land.
+fn Land.bordering_parts(self, index: Int) -> List<(Fraction, Fraction)> {
+  side = @sides[index]
+  var changes: List<(Fraction, Int)> = [(whole(0), 0), (whole(1), 0)]
+  for other in @tree.along(side, side.bounds()) {
+    met = @sides[other]
+    if not side.meets(met) { continue }
+    (start_turn, end_turn) = (side.turn_to(met.start), side.turn_to(met.end))
+    if (start_turn > 0) != (end_turn > 0) {
+      // A crossing at the very start is behind the probe.
+      place = crossing(side, met)
+      if not place.numerator.is_zero() {
+        changes.push((place, if end_turn > 0 { -1 } else { 1 }))
+      }
+    } else if start_turn == 0 and end_turn == 0 and other < index {
+      // Where two sides lie on each other, only the earlier one may be a border.
+      (a, b) = (nearest(side, met.start), nearest(side, met.end))
+      changes.extend(if a.is_below(b) { [(a, -1), (b, 1)] } else { [(b, -1), (a, 1)] })
+    }
+  }
+
+  changes.sort_with((a, b) => a.0.is_below(b.0))
+  var winding =
+    @winding(Probe { corner: side.start, ahead: side.step(), aside: side.step().left() })
+  var parts = List<(Fraction, Fraction)>()
+  for at in 1..changes.size {
+    (start, change) = changes[at - 1]
+    winding += change
+    if winding == 1 and start.is_below(changes[at].0) { parts.push((start, changes[at].0)) }
+  }
+
+  parts
+}
+
+// The two sides have to meet, and not be parallel.
+fn crossing(side: Side, other: Side) -> Fraction {
+  Fraction {
+    numerator: side.start.to(other.start).cross(other.step()).abs(),
+    denominator: side.step().cross(other.step()).abs(),
+  }
+}
+
+// Returns the point of a side that's nearest to a corner.
+fn nearest(side: Side, corner: Corner) -> Fraction {
+  step = side.step()
+  foot = Fraction { numerator: side.start.to(corner).dot(step), denominator: step.dot(step) }
+  if foot.is_below(whole(0)) { whole(0) } else if whole(1).is_below(foot) { whole(1) } else { foot }
+}
+
+fn node_at(side: Side, place: Fraction) -> Node {
+  (near_x, x) = coordinate(side.start.x, side.step().x, place)
+  (near_y, y) = coordinate(side.start.y, side.step().y, place)
+  common = place.denominator.magnitude.gcd(x.magnitude).gcd(y.magnitude).to_integer()
+  Node {
+    near: Corner { x: near_x, y: near_y },
+    x: divide(x, common).quotient,
+    y: divide(y, common).quotient,
+    denominator: divide(place.denominator, common).quotient,
+  }
+}
+
+// Returns start + step * place, as a whole number and the numerator of the rest.
+fn coordinate(start: Int, step: i128, place: Fraction) -> (Int, Integer) {
+  numerator = place.denominator.mul_int(start).add(place.numerator.mul(Integer.from_i128(step)))
+  division = divide(numerator, place.denominator)
+  (division.quotient.to_int() else panic("it's between two corners"), division.remainder)
+}
+
+fn divide(a: Integer, b: Integer) -> big.Division {
+  a.div_rem_truncated(b) else panic("a denominator is positive")
+}

@@ -1,0 +1,60 @@
+// Plots for the tests to share.
+
+import random
+import ./land { Land }
+import ./polygon { sides_of }
+import ./samples { corners }
+
+pub type Polygon = List<(Int, Int)>
+
+pub fn box(left: Int, bottom: Int, right: Int, top: Int) -> Polygon {
+  [(left, bottom), (right, bottom), (right, top), (left, top)]
+}
+
+// In a list of polygons, the first is the fence.
+pub fn land_of(polygons: [Polygon]) -> Land {
+  all = polygons.map(polygon => sides_of(corners(polygon)) else panic("it's sound"))
+  Land(all[0], all[1..])
+}
+
+// Returns a sound polygon with its corners among these.
+pub fn polygon_among(edit rng: random.Rng, pool: [(Int, Int)]) -> Polygon? {
+  for _ in 0..100 {
+    var polygon = List.filled_by(3 + rng.below(4), _ => pool[rng.below(pool.size)])
+    if rng.below(3) == 0 { polygon = box(polygon[0].0, polygon[0].1, polygon[1].0, polygon[1].1) }
+    if sides_of(corners(polygon)) is not none { return polygon }
+  }
+
+  none
+}
+
+// Returns a few polygons on the board that `crowd` uses, where they often touch and overlap.
+pub fn yard(seed: u64) -> List<Polygon> {
+  var rng = random.new(seed ^ 2)
+  (width, pitch) = (3 + rng.below(5), 1 + rng.below(2))
+  board = List.filled_by(width * width, at => (at % width * pitch - 4, at / width * pitch - 4))
+  far = (width - 1) * pitch - 4
+  var polygons = List<Polygon>()
+  if rng.below(2) == 0 { polygons.push(box(-4, -4, far, far)) }
+  for _ in 0..1 + rng.below(3) {
+    polygons.push(polygon_among(edit rng, board) else panic("most polygons here are sound"))
+  }
+
+  polygons
+}
+
+// Says whether a point that's on no side is in the plot.
+pub fn is_in_plot(polygons: [Polygon], x: F64, y: F64) -> Bool {
+  is_inside(polygons[0], x, y) and not polygons[1..].any(cut_out => is_inside(cut_out, x, y))
+}
+
+fn is_inside(polygon: Polygon, x: F64, y: F64) -> Bool {
+  var sides_above = 0
+  for at, (x1, y1) in polygon {
+    (x2, y2) = polygon[(at + 1) % polygon.size]
+    if (F64(x1) < x) == (F64(x2) < x) { continue }
+    if F64(y1) + (x - F64(x1)) * F64(y2 - y1) / F64(x2 - x1) > y { sides_above += 1 }
+  }
+
+  sides_above % 2 == 1
+}
