@@ -4,6 +4,7 @@
 
 import big { Integer }
 import ./circle { Circle }
+import ./side { Side }
 
 pub const places = 640
 
@@ -75,6 +76,26 @@ pub fn crossings(circle: Circle, other: Circle) -> (Point, Point)? {
   points = [across.neg(), across].map(aside => Point {
     x: quotient(along.shl(places).mul(dx).sub(aside.mul(dy)), span),
     y: quotient(along.shl(places).mul(dy).add(aside.mul(dx)), span),
+  })
+
+  (points[0], points[1])
+}
+
+// Returns where a side's line goes into a disk and comes out, as seen from the disk's center. They're
+// the same point if the line is tangent, and none if it misses.
+pub fn line_crossings(circle: Circle, side: Side) -> (Point, Point)? {
+  (x, y) = (whole(i128(side.start.x) - circle.x), whole(i128(side.start.y) - circle.y))
+  (dx, dy) = (whole(i128(side.end.x) - side.start.x), whole(i128(side.end.y) - side.start.y))
+
+  // The point (x, y) + t * (dx, dy) is on the circle where a * t² + 2 * b * t + c is 0.
+  (a, b) = (squared(dx).add(squared(dy)), x.mul(dx).add(y.mul(dy)))
+  c = squared(x).add(squared(y)).sub(squared(whole(circle.radius)))
+  discriminant = squared(b).sub(a.mul(c))
+  if discriminant.negative { return none }
+  spread = root(discriminant.shl(2 * places))
+  points = [spread.neg(), spread].map(part => Point {
+    x: x.shl(places).add(quotient(part.sub(b.shl(places)).mul(dx), a)),
+    y: y.shl(places).add(quotient(part.sub(b.shl(places)).mul(dy), a)),
   })
 
   (points[0], points[1])

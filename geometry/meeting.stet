@@ -132,7 +132,7 @@ fn Meeting.large_terms(self) -> (F64, F64) {
   (to_float(along), to_float(@exact_offset().x.radicand.to_integer()))
 }
 
-fn to_float(n: Integer) -> F64 {
+pub fn to_float(n: Integer) -> F64 {
   n.to_float() else panic("a product of four Ints fits in an F64")
 }
 
@@ -140,11 +140,12 @@ fn Meeting.dx(self) -> i128 { i128(@other.x) - @circle.x }
 
 fn Meeting.dy(self) -> i128 { i128(@other.y) - @circle.y }
 
-// Returns the point's angle on the circle, from 0 to tau. Rounding never takes it to the wrong end.
-pub fn Meeting.angle(self) -> F64 {
-  offset = @offset()
+pub fn Meeting.angle(self) -> F64 { angle_of(@offset(), () => @exact_offset()) }
+
+// Returns a point's angle on its circle, from 0 to tau. Rounding never takes it to the wrong end.
+pub fn angle_of(offset: Vector, exact_offset: fn() -> ExactPoint) -> F64 {
   angle = offset.y.atan2(offset.x)
-  is_below = if angle.abs() > angle_doubt { angle < 0.0 } else { @exact_offset().y.sign() < 0 }
+  is_below = if angle.abs() > angle_doubt { angle < 0.0 } else { exact_offset().y.sign() < 0 }
   if is_below { tau - angle.abs() } else { angle.abs() }
 }
 

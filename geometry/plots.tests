@@ -1,9 +1,11 @@
 // Plots for the tests to share.
 
 import random
+import ./circle { Circle }
+import ./fine
 import ./land { Land }
 import ./polygon { sides_of }
-import ./samples { corners }
+import ./samples { awkward, corners }
 
 pub type Polygon = List<(Int, Int)>
 
@@ -41,6 +43,38 @@ pub fn yard(seed: u64) -> List<Polygon> {
   }
 
   polygons
+}
+
+// Returns a few circles that floats do badly on, and polygons whose corners are on their rims, on
+// their tangents or a unit away from those, or else close to where the rims crowd together.
+pub fn awkward_yard(seed: u64) -> (List<Circle>, List<Polygon>) {
+  var rng = random.new(seed ^ 3)
+  all = copy awkward(seed).first_items(1 + rng.below(4))
+  var pool: Polygon = [(Int.min_value(), Int.min_value()), (Int.max_value(), Int.min_value())]
+  pool.push((0, Int.max_value()))
+  for circle in all {
+    (x, y, radius) = (i128(circle.x), i128(circle.y), i128(circle.radius))
+    var steps: List<(i128, i128)> = [(0, 0), (radius, 0), (radius, radius), (-radius, radius)]
+    steps.extend([(0, -radius), (radius / 5 * 3, radius / 5 * 4)])
+    for other in all {
+      (enters, _) = fine.crossings(circle, other) else continue
+      near = [enters.x, enters.y].map(n => n.shr(fine.places).to_i128() else panic("it fits"))
+      steps.push((near[0], near[1]))
+    }
+
+    for (dx, dy) in steps {
+      nudges = List.filled_by(2, _ => [0, 0, 0, 0, 1, -1][rng.below(6)])
+      pool.push((Int.of(x + dx + nudges[0]) else continue, Int.of(y + dy + nudges[1]) else continue))
+    }
+  }
+
+  var polygons = List<Polygon>()
+  for _ in 0..1 + rng.below(2) {
+    if polygon_among(edit rng, pool[3..]) is some(polygon) { polygons.push(polygon) }
+  }
+
+  if polygons.is_empty() or rng.below(4) == 0 { polygons.insert(0, pool[..3]) }
+  (all, polygons)
 }
 
 // Says whether a point that's on no side is in the plot.
