@@ -6,7 +6,7 @@ part outline
 
 import math { sum_of, tau }
 import ./geometry/area { Measure }
-import ./geometry/arrangement { Arrangement }
+import ./geometry/arrangement { Arrangement, Edge }
 import ./geometry/circle { Circle }
 import ./geometry/cycles { Cycle, Tracer }
 import ./geometry/loss

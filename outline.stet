@@ -32,25 +32,32 @@ pub fn Coverage.outline(self, depth: Depth = 1) -> List<Loop> {
 // A rim is split wherever another meets it, even where the boundary goes straight on. So each run
 // of edges on one rim becomes a single arc.
 fn Coverage.arcs_of(self, cycle: [Int]) -> List<Arc> {
+  edges = @from_corner(cycle)
+  edges.chunks_by(edge => edge.course).map(run => {
+    :counterclockwise(rim) = run[0].course
+    @arc_of(rim, run)
+  })
+}
+
+// Returns a cycle's edges, starting at one of its corners unless it's a whole circle.
+fn Coverage.from_corner(self, cycle: [Int]) -> List<Edge> {
   edges = cycle.map(edge => @arrangement.edges[edge])
-  last_rim = edges[edges.size - 1].rim
-  corner =
-    edges.find_where(edge => edge.rim != last_rim) else return [whole_circle(@disk_of(last_rim))]
+  last = edges[edges.size - 1]
+  corner = edges.find_where(edge => edge.course != last.course) else return edges
+  edges[corner..] + edges[..corner]
+}
 
-  var arcs = List<Arc>()
-  from_corner = edges[corner..] + edges[..corner]
-  for run in from_corner.chunks_by(edge => edge.rim) {
-    arcs.push(Arc {
-      disk: @disk_of(run[0].rim),
-      start: @point_of(run[0].from),
-      end: @point_of(run[run.size - 1].to),
-      start_angle: run[0].start_angle,
-      // Rounding could take an arc that's nearly a whole circle past one.
-      sweep: min(sum_of(run, edge => area.sweep_of(@arrangement, edge)), tau),
-    })
+fn Coverage.arc_of(self, rim: Int, run: [Edge]) -> Arc {
+  (first, last) = (run[0], run[run.size - 1])
+  if first.from == last.to { return whole_circle(@disk_of(rim)) }
+  Arc {
+    disk: @disk_of(rim),
+    start: @point_of(first.from),
+    end: @point_of(last.to),
+    start_angle: first.start_angle,
+    // Rounding could take an arc that's nearly a whole circle past one.
+    sweep: min(sum_of(run, edge => area.sweep_of(@arrangement, rim, edge)), tau),
   }
-
-  arcs
 }
 
 fn whole_circle(disk: Disk) -> Arc {
@@ -62,7 +69,6 @@ fn whole_circle(disk: Disk) -> Arc {
 fn Coverage.disk_of(self, rim: Int) -> Disk { @disks[@arrangement.rims[rim].disks[0]] }
 
 fn Coverage.point_of(self, index: Int) -> Point {
-  vertex = @arrangement.vertices[index]
-  center = @arrangement.rims[vertex.rim].circle
-  Point { x: F64(center.x) + vertex.offset.x, y: F64(center.y) + vertex.offset.y }
+  (center, offset) = (@arrangement.anchor(index), @arrangement.vertices[index].offset)
+  Point { x: F64(center.x) + offset.x, y: F64(center.y) + offset.y }
 }

@@ -68,8 +68,9 @@ fn swept_from(arrangement: Arrangement, origin: Int, edge: Edge) -> (F64, F64) {
   lever = between(arrangement, origin, edge.from)
   chord = between(arrangement, edge.from, edge.to)
   length = chord.length()
-  radius = F64(arrangement.rims[edge.rim].circle.radius)
-  segment = radius * radius * angle_less_sine(sweep(edge, radius, length)) / 2.0
+  segment = match edge.course {
+    :counterclockwise(rim) => segment_of(edge, F64(arrangement.rims[rim].circle.radius), length)
+  }
 
   // A misplaced vertex is misplaced alike for both its edges, so it only moves the area by a strip
   // along them. It's the rounding of the chord itself that grows with the lever.
@@ -80,22 +81,24 @@ fn swept_from(arrangement: Arrangement, origin: Int, edge: Edge) -> (F64, F64) {
   (lever.cross(chord) / 2.0 + segment, error)
 }
 
+fn segment_of(edge: Edge, radius: F64, chord: F64) -> F64 {
+  radius * radius * angle_less_sine(sweep(edge, radius, chord)) / 2.0
+}
+
 fn offset_size(arrangement: Arrangement, vertex: Int) -> F64 {
-  F64(arrangement.rims[arrangement.vertices[vertex].rim].circle.radius)
+  F64(arrangement.anchor(vertex).radius)
 }
 
 // Returns the vector from one vertex to another.
 fn between(arrangement: Arrangement, from: Int, to: Int) -> Vector {
-  start = arrangement.vertices[from]
-  end = arrangement.vertices[to]
-  a = arrangement.rims[start.rim].circle
-  b = arrangement.rims[end.rim].circle
-  Vector { x: F64(i128(b.x) - a.x), y: F64(i128(b.y) - a.y) } + (end.offset - start.offset)
+  step = arrangement.anchor(from).center().to(arrangement.anchor(to).center())
+  Vector { x: F64(step.x), y: F64(step.y) }
+    + (arrangement.vertices[to].offset - arrangement.vertices[from].offset)
 }
 
-// Returns the angle that an edge turns through.
-pub fn sweep_of(arrangement: Arrangement, edge: Edge) -> F64 {
-  radius = F64(arrangement.rims[edge.rim].circle.radius)
+// Returns the angle that an edge of a rim turns through.
+pub fn sweep_of(arrangement: Arrangement, rim: Int, edge: Edge) -> F64 {
+  radius = F64(arrangement.rims[rim].circle.radius)
   sweep(edge, radius, between(arrangement, edge.from, edge.to).length())
 }
 

@@ -4,7 +4,7 @@
 import ./circle { Circle }
 import ./cycles { Tracer, edges_by_depth }
 import ./fine
-import ./places { true_place }
+import ./places { rim_of, true_place }
 import ./samples { awkward, circles, frame, studded }
 
 fn expect_honest_bounds(all: [Circle]) {
@@ -65,10 +65,10 @@ test "that holds for a speck whose corners floats put at one place" {
 fn expect_honest_segments(all: [Circle]) {
   arrangement = Arrangement(all)
   for edge in arrangement.edges {
-    start = true_place(arrangement, edge.rim, edge.from)
-    end = true_place(arrangement, edge.rim, edge.to)
+    start = true_place(arrangement, rim_of(edge), edge.from)
+    end = true_place(arrangement, rim_of(edge), edge.to)
     turn = end.angle().sub(start.angle())
-    radius = fine.whole(arrangement.rims[edge.rim].circle.radius)
+    radius = fine.whole(arrangement.rims[rim_of(edge)].circle.radius)
     sector = radius.mul(radius).mul(if turn.sign() > 0 { turn } else { turn.add(fine.tau) })
     triangle = start.x.mul(end.y).sub(start.y.mul(end.x)).shr(fine.places)
     (segment, error) = swept_from(arrangement, edge.from, edge)

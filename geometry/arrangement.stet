@@ -3,7 +3,7 @@
 import math { tau }
 import ./circle { Circle, Relation, relation, true_relation }
 import ./grid { Grid, once_if }
-import ./meeting { Contact, Meeting, Vector, angle_doubt, mirrored }
+import ./meeting { Contact, ExactPoint, Meeting, Vector, angle_doubt, mirrored }
 
 // A circle, and the indexes of the disks that it's the rim of. Identical disks share a rim.
 // `covered` has every edge that lies in its disk, including its own.
@@ -12,20 +12,21 @@ pub data Rim { circle: Circle, disks: List<Int> = [], covered: List<Span> = [] }
 // The indexes from..to.
 pub data Span { from: Int, to: Int }
 
-// A point where edges end. However many rims pass through a point, it's one vertex. It's measured
-// from the center of `rim`, which is the smallest of them and so loses least to rounding.
-pub data Vertex {
-  rim: Int,
-  offset: Vector,
-  // Another rim through the point, and how `rim` meets it there. This defines the point exactly.
-  // It's none for a rim that meets no other, whose only vertex is at angle 0.
-  met: (Int, Contact)?,
-}
+// A point where edges end. However many rims pass through a point, it's one vertex. Its offset is
+// from the center of its `anchor`.
+pub data Vertex { place: Place, offset: Vector }
+
+// What defines a vertex exactly. A `meeting` is of the smallest rim through the point, which loses
+// least to rounding, with another. A `lone` rim meets no other, and its only vertex is at angle 0.
+pub type Place = lone(Int) | meeting(Int, Int, Contact)
+
+// Which rim an edge follows, and which way.
+pub type Course = counterclockwise(Int)
 
 // A piece of a rim that runs counterclockwise from one vertex to the next, so its disk is on its
 // left. The depths count the disks that cover the ground just outside it and just inside it.
 pub data Edge {
-  rim: Int,
+  course: Course,
   from: Int,
   to: Int,
   start_angle: F64,
@@ -119,7 +120,25 @@ spec fn is_by_size(rims: [Rim]) -> Bool {
 
 spec fn is_before(a: Circle, b: Circle) -> Bool { (a.radius, a.x, a.y) < (b.radius, b.x, b.y) }
 
-pub fn Arrangement.meeting(self, rim: Int, other: Int, contact: Contact) -> Meeting {
+// Returns the circle that a vertex is measured from. Its offset is off by at most 1e-15 of that
+// circle's radius.
+pub fn Arrangement.anchor(self, vertex: Int) -> Circle {
+  match @vertices[vertex].place {
+    :lone(rim) | :meeting(rim, _, _) => @rims[rim].circle
+  }
+}
+
+// Returns a vertex as seen from a circle's center.
+pub fn Arrangement.exact_offset(self, vertex: Int, from: Circle) -> ExactPoint {
+  point = match @vertices[vertex].place {
+    :lone(_) => panic("a rim that meets nothing is only taken whole")
+    :meeting(rim, other, contact) => @meeting(rim, other, contact).exact_offset()
+  }
+
+  point.moved(from.center().to(@anchor(vertex).center()))
+}
+
+fn Arrangement.meeting(self, rim: Int, other: Int, contact: Contact) -> Meeting {
   Meeting { circle: @rims[rim].circle, other: @rims[other].circle, contact }
 }
 
@@ -202,12 +221,8 @@ spec fn is_grid_of(grid: Grid, rims: [Rim]) -> Bool {
 // Sorts a rim's marks by angle, and returns a stop for each different point among them.
 fn Arrangement.add_vertices(edit self, rim: Int, edit marks: [Mark]) -> List<Stop> {
   if marks.is_empty() {
-    @vertices.push(Vertex {
-      rim,
-      offset: Vector { x: F64(@rims[rim].circle.radius), y: 0.0 },
-      met: none,
-    })
-
+    offset = Vector { x: F64(@rims[rim].circle.radius), y: 0.0 }
+    @vertices.push(Vertex { place: :lone(rim), offset })
     return [Stop { vertex: @vertices.size - 1, angle: 0.0, marks: Span { from: 0, to: 0 } }]
   }
 
@@ -252,7 +267,7 @@ fn Arrangement.stop_at(edit self, rim: Int, marks: [Mark], span: Span) -> Stop {
   first = together[0]
   vertex = together.first_where(mark => mark.vertex is not none)?.vertex else {
     offset = @meeting(rim, first.other, first.contact).offset()
-    @vertices.push(Vertex { rim, offset, met: (first.other, first.contact) })
+    @vertices.push(Vertex { place: :meeting(rim, first.other, first.contact), offset })
     @vertices.size - 1
   }
 
@@ -324,7 +339,7 @@ fn Arrangement.add_edges(edit self, rim: Int, marks: [Mark], stops: [Stop], star
     is_last = at == stops.size - 1
     next = stops[if is_last { 0 } else { at + 1 }]
     @edges.push(Edge {
-      rim,
+      course: :counterclockwise(rim),
       from: stop.vertex,
       to: next.vertex,
       start_angle: stop.angle,

@@ -1,6 +1,6 @@
 import big { Integer }
 import ./fine
-import ./places { true_place }
+import ./places { rim_of, true_place }
 import ./samples { awkward, circles, crowd, rosette }
 
 fn depths(triples: [(Int, Int, Int)]) -> List<(Int, Int)> {
@@ -36,10 +36,12 @@ fn center(circle: Circle) -> Vector { Vector { x: F64(circle.x), y: F64(circle.y
 
 fn expect_sound(all: [Circle]) {
   arrangement = Arrangement(all)
-  places =
-    arrangement.vertices.map(vertex => center(arrangement.rims[vertex.rim].circle) + vertex.offset)
+  places = List.filled_by(
+    arrangement.vertices.size,
+    at => center(arrangement.anchor(at)) + arrangement.vertices[at].offset,
+  )
   for edge in arrangement.edges {
-    circle = arrangement.rims[edge.rim].circle
+    circle = arrangement.rims[rim_of(edge)].circle
     expect edge.end_angle - edge.start_angle > 1e-9
     expect (point_at(circle, edge.start_angle) - places[edge.from]).length() < 1e-12
     expect (point_at(circle, edge.end_angle) - places[edge.to]).length() < 1e-12
@@ -72,7 +74,7 @@ fn expect_true_order(all: [Circle]) {
 
     if wanted.is_empty() { wanted.push(fine.of(0)) }
     wanted.sort_with((a, b) => a.compare(b) < 0)
-    edges = arrangement.edges.filter(edge => edge.rim == index)
+    edges = arrangement.edges.filter(edge => rim_of(edge) == index)
     expect edges.size == wanted.size
     for at, edge in edges {
       expect fine.is_noise(true_place(arrangement, index, edge.from).angle().sub(wanted[at]))

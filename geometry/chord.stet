@@ -3,7 +3,7 @@
 import big { Integer }
 import ./circle { Circle, square }
 import ./meeting { Contact, ExactPoint, Vector, angle_of, to_float }
-import ./side { Corner, Side, Step }
+import ./side { Side, Step }
 import ./surd { Surd }
 
 // A circle, and a side whose line may cut it. Here a `Contact` says what a walk counterclockwise
@@ -18,7 +18,7 @@ pub data Chord { circle: Circle, side: Side }
 // Products of four numbers up to this size can be added a few at a time in an i128.
 const modest_limit = 1 << 30
 
-fn Chord.to_start(self) -> Step { Corner { x: @circle.x, y: @circle.y }.to(@side.start) }
+fn Chord.to_start(self) -> Step { @circle.center().to(@side.start) }
 
 fn Chord.is_modest(self) -> Bool {
   @side.step().is_within(modest_limit)

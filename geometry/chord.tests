@@ -1,6 +1,7 @@
 import math { tau }
 import ./fine
 import ./plots { awkward_yard, land_of }
+import ./side { Corner }
 
 fn chord(radius: Int, start: (Int, Int), end: (Int, Int)) -> Chord {
   Chord {

@@ -1,9 +1,12 @@
 // Circles with integer centers and radii, and how two of them lie.
 
 import big { Integer }
+import ./side { Corner }
 
 pub type Radius = Int where it >= 0
 pub data Circle { x: Int, y: Int, radius: Radius }
+
+pub fn Circle.center(self) -> Corner { Corner { x: @x, y: @y } }
 
 // How two disks lie. In `tangent_inside` and `nested`, it's the smaller one that's inside.
 pub type Relation = apart | tangent_outside | crossing | tangent_inside | nested | identical

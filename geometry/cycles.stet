@@ -1,6 +1,6 @@
 // Joins the edges at each depth into closed loops, which have the covered ground on their left.
 
-import ./arrangement { Arrangement, Edge }
+import ./arrangement { Arrangement, Course, Edge }
 import ./circle { relation }
 import ./meeting { angle_doubt }
 
@@ -98,32 +98,31 @@ fn Tracer.successor(self, arrangement: Arrangement, arriving: Edge) -> Int {
 type Turn = back | right | straight | left
 
 fn is_further_left(arrangement: Arrangement, arriving: Edge, a: Edge, b: Edge) -> Bool {
-  onto_a = turn(arrangement, arriving.rim, arriving.end_angle, a)
-  onto_b = turn(arrangement, arriving.rim, arriving.end_angle, b)
+  onto_a = turn(arrangement, arriving.course, arriving.end_angle, a)
+  onto_b = turn(arrangement, arriving.course, arriving.end_angle, b)
   if onto_a != onto_b { return Int(onto_a) > Int(onto_b) }
 
   // There's no tie to break. If two rims set off the same way, one's disk is inside the other's,
   // and their edges are at different depths.
-  turn(arrangement, b.rim, b.start_angle, a) == :left
+  turn(arrangement, b.course, b.start_angle, a) == :left
 }
 
 // Returns the turn from a rim onto an edge that starts at `angle` on that rim.
-fn turn(arrangement: Arrangement, rim: Int, angle: F64, onto: Edge) -> Turn {
+fn turn(arrangement: Arrangement, course: Course, angle: F64, onto: Edge) -> Turn {
   sine = (onto.start_angle - angle).sin()
   if sine.abs() > angle_doubt {
     return if sine > 0.0 { :left } else { :right }
   }
 
+  (:counterclockwise(rim), :counterclockwise(onto_rim)) = (course, onto.course)
   from_circle = arrangement.rims[rim].circle
-  onto_circle = arrangement.rims[onto.rim].circle
+  onto_circle = arrangement.rims[onto_rim].circle
   match relation(from_circle, onto_circle) {
     :identical | :tangent_inside => :straight
     :tangent_outside => :back
     :crossing => {
-      vertex = arrangement.vertices[onto.from]
-      (other, contact) = vertex.met else panic("rims that cross have met")
-      side = arrangement.meeting(vertex.rim, other, contact).side_of(from_circle, onto_circle)
-      if side > 0 { :left } else { :right }
+      point = arrangement.exact_offset(onto.from, from_circle)
+      if point.side_of(from_circle.center().to(onto_circle.center())) > 0 { :left } else { :right }
     }
     :apart | :nested => panic("rims that share a vertex meet")
   }

@@ -1,7 +1,7 @@
 import big { Integer }
 import ./circle { Circle }
 import ./fine
-import ./places { true_place }
+import ./places { rim_of, true_place }
 import ./samples { awkward, circles, crowd, fan, rosette }
 
 // Returns the sizes of the cycles at each depth.
@@ -57,8 +57,8 @@ test "that holds with many circles through one point" { expect_simple_cycles(ros
 
 // Returns how far left a walk turns between two edges, from -pi for straight back up to pi.
 fn true_turn(arrangement: Arrangement, arriving: Edge, leaving: Edge) -> Integer {
-  from = true_place(arrangement, arriving.rim, arriving.to)
-  onto = true_place(arrangement, leaving.rim, leaving.from)
+  from = true_place(arrangement, rim_of(arriving), arriving.to)
+  onto = true_place(arrangement, rim_of(leaving), leaving.from)
   turn = onto.angle().sub(from.angle())
   if fine.is_noise(turn.abs().sub(fine.pi)) { return fine.pi.neg() }
   if turn.abs().compare(fine.pi) < 0 { turn } else { turn.sub(fine.tau.mul_int(turn.sign())) }
@@ -77,7 +77,7 @@ fn expect_true_turns(all: [Circle]) {
       .filter(edge => edge.from == arriving.to)
       .map(edge => (edge, true_turn(arrangement, arriving, edge)))
     for (a, a_turn) in ways {
-      expect turn(arrangement, arriving.rim, arriving.end_angle, a) == kind_of(a_turn)
+      expect turn(arrangement, arriving.course, arriving.end_angle, a) == kind_of(a_turn)
       for (b, b_turn) in ways {
         lead = a_turn.sub(b_turn)
         if fine.is_noise(lead) { continue }

@@ -81,8 +81,8 @@ pub fn crossings(circle: Circle, other: Circle) -> (Point, Point)? {
   (points[0], points[1])
 }
 
-// Returns where a side's line goes into a disk and comes out, as seen from the disk's center. They're
-// the same point if the line is tangent, and none if it misses.
+// Returns where a side's line goes into a disk and comes out, as seen from the disk's center.
+// They're the same point if the line is tangent, and none if it misses.
 pub fn line_crossings(circle: Circle, side: Side) -> (Point, Point)? {
   (x, y) = (whole(i128(side.start.x) - circle.x), whole(i128(side.start.y) - circle.y))
   (dx, dy) = (whole(i128(side.end.x) - side.start.x), whole(i128(side.end.y) - side.start.y))

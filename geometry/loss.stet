@@ -19,7 +19,9 @@ pub fn loss(arrangement: Arrangement, layers: [List<Int>], rim: Int, depth: Int)
 
     if depth == layers.size { continue }
     for edge in part_within(layers[depth], span) {
-      if edges[edge].outer_depth == depth and edges[edge].rim != rim { backward.push(edge) }
+      if edges[edge].outer_depth == depth and edges[edge].course != :counterclockwise(rim) {
+        backward.push(edge)
+      }
     }
   }
 

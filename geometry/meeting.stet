@@ -6,6 +6,7 @@ import big { Integer }
 import math { tau }
 import vectors { Vec2 }
 import ./circle { Circle, is_modest, square, true_relation }
+import ./side { Step }
 import ./surd { Surd, sign_of, signed_square }
 
 pub type Vector = Vec2<F64>
@@ -221,13 +222,16 @@ fn ExactPoint.half(self) -> Int {
   if y_sign > 0 or (y_sign == 0 and @x.sign() > 0) { 0 } else { 1 }
 }
 
-// Returns 1 if the point is left of the line from a's center to b's, -1 if it's right of it, and 0
-// if it's on it.
-pub fn Meeting.side_of(self, a: Circle, b: Circle) -> Int {
-  point = @exact_offset()
-  dx = Integer.from_i128(i128(b.x) - a.x)
-  dy = Integer.from_i128(i128(b.y) - a.y)
-  x = point.x.plus(Integer.from_i128(i128(@circle.x) - a.x).mul(point.denominator))
-  y = point.y.plus(Integer.from_i128(i128(@circle.y) - a.y).mul(point.denominator))
-  y.times(dx).compare(x.times(dy))
+pub fn ExactPoint.moved(self, step: Step) -> ExactPoint {
+  ExactPoint {
+    x: @x.plus(Integer.from_i128(step.x).mul(@denominator)),
+    y: @y.plus(Integer.from_i128(step.y).mul(@denominator)),
+    denominator: @denominator,
+  }
+}
+
+// Returns 1 if the point is left of a step from the origin, -1 if it's right of it, and 0 if it's
+// in line with it.
+pub fn ExactPoint.side_of(self, step: Step) -> Int {
+  @y.times(Integer.from_i128(step.x)).compare(@x.times(Integer.from_i128(step.y)))
 }

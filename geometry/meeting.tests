@@ -66,8 +66,8 @@ test "a point's side of a line is exact" {
   unit = each(1, 1 << 59)
   nudge = each(-1, 0, 1)
   point = meeting(5 * unit, (6 * unit, 0, 5 * unit), :leaves)
-  from = Circle { x: -3 * unit, y: 0, radius: 1 }
-  expect point.side_of(from, Circle { x: 9 * unit, y: 8 * unit + nudge, radius: 1 }) == -nudge
+  seen_from_left = point.exact_offset().moved(Step { x: 3 * unit, y: 0 })
+  expect seen_from_left.side_of(Step { x: 12 * unit, y: 8 * unit + nudge }) == -nudge
 }
 
 // The bound that the comment on `angle_doubt` states.

@@ -23,7 +23,10 @@ pub fn land_of(polygons: [Polygon]) -> Land {
 pub fn polygon_among(edit rng: random.Rng, pool: [(Int, Int)]) -> Polygon? {
   for _ in 0..100 {
     var polygon = List.filled_by(3 + rng.below(4), _ => pool[rng.below(pool.size)])
-    if rng.below(3) == 0 { polygon = box(polygon[0].0, polygon[0].1, polygon[1].0, polygon[1].1) }
+    if rng.below(3) == 0 {
+      polygon = box(polygon[0].0, polygon[0].1, polygon[1].0, polygon[1].1)
+    }
+
     if sides_of(corners(polygon)) is not none { return polygon }
   }
 
@@ -64,7 +67,9 @@ pub fn awkward_yard(seed: u64) -> (List<Circle>, List<Polygon>) {
 
     for (dx, dy) in steps {
       nudges = List.filled_by(2, _ => [0, 0, 0, 0, 1, -1][rng.below(6)])
-      pool.push((Int.of(x + dx + nudges[0]) else continue, Int.of(y + dy + nudges[1]) else continue))
+      pool.push(
+        (Int.of(x + dx + nudges[0]) else continue, Int.of(y + dy + nudges[1]) else continue)
+      )
     }
   }
 

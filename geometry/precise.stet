@@ -3,8 +3,8 @@
 
 import big { Integer }
 import math { pi }
-import ./arrangement { Arrangement }
-import ./circle { square }
+import ./arrangement { Arrangement, Edge }
+import ./circle { Circle, square }
 
 // An edge's term is off by less than 2^noise_bits in its last place: its angle by less than 2^18,
 // times a squared radius below 2^126.
@@ -32,12 +32,17 @@ pub fn enclosed(arrangement: Arrangement, forward: [Int], backward: [Int] = []) 
 // area.
 fn doubled_term(arrangement: Arrangement, index: Int, bits: Size) -> Integer {
   edge = arrangement.edges[index]
-  circle = arrangement.rims[edge.rim].circle
+  match edge.course {
+    :counterclockwise(rim) => arc_term(arrangement, arrangement.rims[rim].circle, edge, bits)
+  }
+}
+
+fn arc_term(arrangement: Arrangement, circle: Circle, edge: Edge, bits: Size) -> Integer {
   radius_squared = square(circle.radius)
   if edge.from == edge.to { return radius_squared.mul(quarter_turn(bits)).mul_int(4) }
 
-  (start_x, start_y) = seen_from(arrangement, edge.rim, edge.from, bits)
-  (end_x, end_y) = seen_from(arrangement, edge.rim, edge.to, bits)
+  (start_x, start_y) = seen_from(arrangement, circle, edge.from, bits)
+  (end_x, end_y) = seen_from(arrangement, circle, edge.to, bits)
   cosine = divide(start_x.mul(end_x).add(start_y.mul(end_y)).shr(bits), radius_squared)
   sine = divide(start_x.mul(end_y).sub(start_y.mul(end_x)).shr(bits), radius_squared)
   sweep = angle_near(edge.end_angle - edge.start_angle, cosine, sine, bits)
@@ -45,19 +50,15 @@ fn doubled_term(arrangement: Arrangement, index: Int, bits: Size) -> Integer {
   radius_squared.mul(sweep).add(shift)
 }
 
-// Returns a vertex's offset from the center of a rim.
-fn seen_from(arrangement: Arrangement, rim: Int, index: Int, bits: Size) -> (Integer, Integer) {
-  vertex = arrangement.vertices[index]
-  (other, contact) = vertex.met else panic("a rim with two vertices meets another at each")
-  meeting = arrangement.meeting(vertex.rim, other, contact)
-  point = meeting.exact_offset()
-  center = arrangement.rims[rim].circle
-  dx = Integer.from_i128(i128(meeting.circle.x) - center.x)
-  dy = Integer.from_i128(i128(meeting.circle.y) - center.y)
-  (
-    divide(point.x.scaled(bits), point.denominator).add(dx.shl(bits)),
-    divide(point.y.scaled(bits), point.denominator).add(dy.shl(bits)),
-  )
+// Returns a vertex's offset from a circle's center.
+fn seen_from(
+  arrangement: Arrangement,
+  circle: Circle,
+  vertex: Int,
+  bits: Size,
+) -> (Integer, Integer) {
+  point = arrangement.exact_offset(vertex, circle)
+  (divide(point.x.scaled(bits), point.denominator), divide(point.y.scaled(bits), point.denominator))
 }
 
 // Returns the angle that has this cosine and sine, and is near the estimate.

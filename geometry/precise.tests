@@ -2,7 +2,7 @@ import ./area
 import ./circle { Circle }
 import ./cycles { Tracer, edges_by_depth }
 import ./fine
-import ./places { true_place }
+import ./places { rim_of, true_place }
 import ./samples { awkward, crowd, near_misses }
 
 expect quarter_turn(256).divide_to_float(one(255)) == pi
@@ -32,11 +32,11 @@ expect finest - noise_bits - 57 - 53 > 1074
 test "an edge's term is off by less than the noise that's allowed for" (seed: u64) {
   arrangement = Arrangement(awkward(seed))
   for index, edge in arrangement.edges {
-    start = true_place(arrangement, edge.rim, edge.from)
-    end = true_place(arrangement, edge.rim, edge.to)
+    start = true_place(arrangement, rim_of(edge), edge.from)
+    end = true_place(arrangement, rim_of(edge), edge.to)
     turn = end.angle().sub(start.angle())
     sweep = if turn.sign() > 0 { turn } else { turn.add(fine.tau) }
-    truth = fine.doubled_area(arrangement.rims[edge.rim].circle, start, end, sweep)
+    truth = fine.doubled_area(arrangement.rims[rim_of(edge)].circle, start, end, sweep)
     for bits in precisions {
       // The finest has more places than `fine` does, so only the first 512 of them are checked.
       kept = min(bits, 512)
