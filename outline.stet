@@ -34,7 +34,7 @@ pub fn Coverage.outline(self, depth: Depth = 1) -> List<Loop> {
 fn Coverage.arcs_of(self, cycle: [Int]) -> List<Arc> {
   edges = @from_corner(cycle)
   edges.chunks_by(edge => edge.course).map(run => {
-    :counterclockwise(rim) = run[0].course
+    :counterclockwise(rim) = run[0].course else panic("only a plot has straight edges")
     @arc_of(rim, run)
   })
 }

@@ -70,6 +70,7 @@ fn swept_from(arrangement: Arrangement, origin: Int, edge: Edge) -> (F64, F64) {
   length = chord.length()
   segment = match edge.course {
     :counterclockwise(rim) => segment_of(edge, F64(arrangement.rims[rim].circle.radius), length)
+    :straight(_) => 0.0
   }
 
   // A misplaced vertex is misplaced alike for both its edges, so it only moves the area by a strip

@@ -4,11 +4,13 @@
 import ./circle { Circle }
 import ./cycles { Tracer, edges_by_depth }
 import ./fine
+import ./land { Land }
 import ./places { rim_of, true_place }
+import ./plots { awkward_yard, land_of }
 import ./samples { awkward, circles, frame, studded }
 
-fn expect_honest_bounds(all: [Circle]) {
-  arrangement = Arrangement(all)
+fn expect_honest_bounds(all: [Circle], land: Land? = none) {
+  arrangement = Arrangement(all, land)
   var tracer = Tracer(arrangement)
   for layer in edges_by_depth(arrangement) {
     for boundary in tracer.trace(arrangement, layer) + [layer] {
@@ -27,6 +29,11 @@ fn expect_honest_bounds(all: [Circle]) {
 
 test "a float area is within its error bound, from any origin" (seed: u64) {
   expect_honest_bounds(awkward(seed))
+}
+
+test "that holds with straight edges" (seed: u64) {
+  (all, polygons) = awkward_yard(seed)
+  expect_honest_bounds(all, land_of(polygons))
 }
 
 test "that holds for long edges between specks, even from far away" (seed: u64) {

@@ -1,9 +1,18 @@
-// Splits each circle wherever another meets it, and counts the disks that cover each piece.
+// Splits each circle wherever another meets it, and counts the disks that cover each piece. If
+// there's land, its borders split the circles too, and only ground on the land counts as covered.
 
+part borders
+
+import big { Integer }
 import math { tau }
+import ./chord { Chord, Position }
 import ./circle { Circle, Relation, relation, true_relation }
 import ./grid { Grid, once_if }
+import ./land { Border, Land, Node, Probe }
 import ./meeting { Contact, ExactPoint, Meeting, Vector, angle_doubt, mirrored }
+import ./side { Bounds, Corner, Side, Step }
+import ./surd { Surd }
+import ./tree { Tree }
 
 // A circle, and the indexes of the disks that it's the rim of. Identical disks share a rim.
 // `covered` has every edge that lies in its disk, including its own.
@@ -17,14 +26,18 @@ pub data Span { from: Int, to: Int }
 pub data Vertex { place: Place, offset: Vector }
 
 // What defines a vertex exactly. A `meeting` is of the smallest rim through the point, which loses
-// least to rounding, with another. A `lone` rim meets no other, and its only vertex is at angle 0.
-pub type Place = lone(Int) | meeting(Int, Int, Contact)
+// least to rounding, with something else. A `lone` rim meets nothing, and has one vertex at
+// angle 0.
+pub type Place = lone(Int) | meeting(Int, Curve, Contact) | node(Int)
 
-// Which rim an edge follows, and which way.
-pub type Course = counterclockwise(Int)
+pub type Curve = rim(Int) | border(Int)
 
-// A piece of a rim that runs counterclockwise from one vertex to the next, so its disk is on its
-// left. The depths count the disks that cover the ground just outside it and just inside it.
+// Which rim an edge follows and which way, or else which border.
+pub type Course = counterclockwise(Int) | straight(Int)
+
+// A piece of a rim or a border, from one vertex to the next. Its disk or the land is on its left,
+// which is its inside. The depths count the disks that cover the ground just outside it and just
+// inside it, and are 0 for ground that's off the land.
 pub data Edge {
   course: Course,
   from: Int,
@@ -35,32 +48,42 @@ pub data Edge {
   inner_depth: Int,
 }
 
-// The rims are in order of size, and the edges in order of rim and then of angle.
+// The rims are in order of size. The straight edges come first, and then the others in order of rim
+// and then of angle.
 pub type Arrangement {
   pub readonly rims: List<Rim>,
   pub readonly vertices: List<Vertex> = [],
   pub readonly edges: List<Edge> = [],
+  pub readonly nodes: List<Node> = [],
+  pub readonly borders: List<Border> = [],
 }
 
-// A place where a rim meets `other`. The smaller of the two is split first, and tells the larger
-// which vertex that is.
-data Mark { other: Int, contact: Contact, angle: F64, vertex: Int? }
+// A place where a rim meets `other`. A border or the smaller rim is split first, and tells the
+// other which vertex that is.
+data Mark { other: Curve, contact: Contact, angle: F64, vertex: Int? }
 
 // A vertex of a rim, and which of the rim's marks are there.
 data Stop { vertex: Int, angle: F64, marks: Span }
 
-pub fn Arrangement.new(circles: [Circle]) -> Arrangement {
+pub fn Arrangement.new(circles: [Circle], land: Land? = none) -> Arrangement {
   var arrangement = Arrangement { rims: distinct_rims(circles) }
   count = arrangement.rims.size
   grid = Grid(arrangement.rims.map(rim => rim.circle))
   var marks_by_rim = List.filled(count, List<Mark>()), entered_at = List.filled(count, -1)
+  if land is some(given) { arrangement.add_borders(given, edit marks_by_rim) }
   for rim in 0..count {
     var marks = replace(edit marks_by_rim[rim], [])
     containers = arrangement.mark_larger_rims(rim, grid, edit marks)
     stops = arrangement.add_vertices(rim, edit marks)
     arrangement.tell_larger_rims(rim, marks, stops, edit marks_by_rim)
     depth = arrangement.note_covers(rim, marks, stops, containers, edit entered_at)
-    arrangement.add_edges(rim, marks, stops, depth)
+    is_on_land = if land is some(given) {
+      starts_on(given, arrangement.rims[rim].circle)
+    } else {
+      true
+    }
+
+    arrangement.add_edges(rim, marks, stops, depth, is_on_land)
   }
 
   arrangement
@@ -125,6 +148,7 @@ spec fn is_before(a: Circle, b: Circle) -> Bool { (a.radius, a.x, a.y) < (b.radi
 pub fn Arrangement.anchor(self, vertex: Int) -> Circle {
   match @vertices[vertex].place {
     :lone(rim) | :meeting(rim, _, _) => @rims[rim].circle
+    :node(node) => @nodes[node].anchor()
   }
 }
 
@@ -132,7 +156,8 @@ pub fn Arrangement.anchor(self, vertex: Int) -> Circle {
 pub fn Arrangement.exact_offset(self, vertex: Int, from: Circle) -> ExactPoint {
   point = match @vertices[vertex].place {
     :lone(_) => panic("a rim that meets nothing is only taken whole")
-    :meeting(rim, other, contact) => @meeting(rim, other, contact).exact_offset()
+    :meeting(rim, other, contact) => @exact_meeting(rim, other, contact)
+    :node(node) => @nodes[node].exact_offset()
   }
 
   point.moved(from.center().to(@anchor(vertex).center()))
@@ -142,8 +167,24 @@ fn Arrangement.meeting(self, rim: Int, other: Int, contact: Contact) -> Meeting 
   Meeting { circle: @rims[rim].circle, other: @rims[other].circle, contact }
 }
 
-fn Arrangement.mark(self, rim: Int, other: Int, contact: Contact, vertex: Int? = none) -> Mark {
-  Mark { other, contact, angle: @meeting(rim, other, contact).angle(), vertex }
+fn Arrangement.chord(self, rim: Int, border: Int) -> Chord {
+  Chord { circle: @rims[rim].circle, side: @borders[border].side }
+}
+
+fn Arrangement.exact_meeting(self, rim: Int, other: Curve, contact: Contact) -> ExactPoint {
+  match other {
+    :rim(index) => @meeting(rim, index, contact).exact_offset()
+    :border(index) => @chord(rim, index).exact_offset(contact)
+  }
+}
+
+fn Arrangement.mark(self, rim: Int, other: Curve, contact: Contact, vertex: Int? = none) -> Mark {
+  angle = match other {
+    :rim(index) => @meeting(rim, index, contact).angle()
+    :border(index) => @chord(rim, index).angle(contact)
+  }
+
+  Mark { other, contact, angle, vertex }
 }
 
 // Marks where later rims meet this one, and returns those that contain all of it.
@@ -180,10 +221,11 @@ fn Arrangement.mark_larger_rims(self, rim: Int, grid: Grid, edit marks: List<Mar
     if other <= rim { continue }
     match relation(circle, @rims[other].circle) {
       :apart => {}
-      :tangent_outside => marks.push(@mark(rim, other, :touches))
-      :crossing => marks.extend([@mark(rim, other, :enters), @mark(rim, other, :leaves)])
+      :tangent_outside => marks.push(@mark(rim, :rim(other), :touches))
+      :crossing =>
+        marks.extend([@mark(rim, :rim(other), :enters), @mark(rim, :rim(other), :leaves)])
       :tangent_inside => {
-        marks.push(@mark(rim, other, :touches))
+        marks.push(@mark(rim, :rim(other), :touches))
         containers.push(other)
       }
       :nested => containers.push(other)
@@ -211,7 +253,7 @@ spec fn makes(lie: Relation, contact: Contact) -> Bool {
 }
 
 spec fn times_marked(marks: [Mark], other: Int, contact: Contact) -> Int {
-  marks.count(mark => mark.other == other and mark.contact == contact)
+  marks.count(mark => mark.other == :rim(other) and mark.contact == contact)
 }
 
 spec fn is_grid_of(grid: Grid, rims: [Rim]) -> Bool {
@@ -248,7 +290,7 @@ fn Arrangement.add_vertices(edit self, rim: Int, edit marks: [Mark]) -> List<Sto
 
 // Sorts marks that floats can't tell apart, and returns how many are at each different point.
 fn Arrangement.sort_exactly(self, rim: Int, edit marks: [Mark]) -> List<Int> {
-  var located = marks.map(mark => (@meeting(rim, mark.other, mark.contact).exact_offset(), mark))
+  var located = marks.map(mark => (@exact_meeting(rim, mark.other, mark.contact), mark))
   located.sort_with((a, b) => a.0.compare_angle(b.0) < 0)
   var sizes = List<Int>()
   for at, (point, mark) in located {
@@ -265,13 +307,19 @@ fn Arrangement.sort_exactly(self, rim: Int, edit marks: [Mark]) -> List<Int> {
 fn Arrangement.stop_at(edit self, rim: Int, marks: [Mark], span: Span) -> Stop {
   together = marks[span.from..span.to]
   first = together[0]
-  vertex = together.first_where(mark => mark.vertex is not none)?.vertex else {
-    offset = @meeting(rim, first.other, first.contact).offset()
-    @vertices.push(Vertex { place: :meeting(rim, first.other, first.contact), offset })
-    @vertices.size - 1
+  vertex = together.first_where(mark => mark.vertex is not none)?.vertex
+    else @add_meeting(rim, first.other, first.contact)
+  Stop { vertex, angle: first.angle, marks: span }
+}
+
+fn Arrangement.add_meeting(edit self, rim: Int, other: Curve, contact: Contact) -> Int {
+  offset = match other {
+    :rim(index) => @meeting(rim, index, contact).offset()
+    :border(index) => @chord(rim, index).offset(contact)
   }
 
-  Stop { vertex, angle: first.angle, marks: span }
+  @vertices.push(Vertex { place: :meeting(rim, other, contact), offset })
+  @vertices.size - 1
 }
 
 fn Arrangement.tell_larger_rims(
@@ -283,8 +331,9 @@ fn Arrangement.tell_larger_rims(
 ) {
   for stop in stops {
     for mark in marks[stop.marks.from..stop.marks.to] {
-      if mark.other < rim { continue }
-      marks_by_rim[mark.other].push(@mark(mark.other, rim, mirrored(mark.contact), stop.vertex))
+      :rim(other) = mark.other else continue
+      if other < rim { continue }
+      marks_by_rim[other].push(@mark(other, :rim(rim), mirrored(mark.contact), stop.vertex))
     }
   }
 }
@@ -308,15 +357,13 @@ fn Arrangement.note_covers(
   for at, stop in stops {
     edge = whole.from + at
     for mark in marks[stop.marks.from..stop.marks.to] {
-      if mark.contact == :enters { entered_at[mark.other] = edge }
+      :rim(other) = mark.other else continue
+      if mark.contact == :enters { entered_at[other] = edge }
       if mark.contact != :leaves { continue }
 
       // If the walk leaves a disk that it hasn't entered, it started in that disk.
-      if entered_at[mark.other] < whole.from { around_start.push(mark.other) }
-      @rims[mark.other].covered.push(Span {
-        from: max(entered_at[mark.other], whole.from),
-        to: edge,
-      })
+      if entered_at[other] < whole.from { around_start.push(other) }
+      @rims[other].covered.push(Span { from: max(entered_at[other], whole.from), to: edge })
     }
   }
 
@@ -329,11 +376,21 @@ fn Arrangement.note_covers(
 }
 
 // Walks once around a rim, from a place that `start_depth` other disks cover.
-fn Arrangement.add_edges(edit self, rim: Int, marks: [Mark], stops: [Stop], start_depth: Int) {
-  var depth = start_depth
+fn Arrangement.add_edges(
+  edit self,
+  rim: Int,
+  marks: [Mark],
+  stops: [Stop],
+  start_depth: Int,
+  starts_on_land: Bool,
+) {
+  var depth = start_depth, on_land = Int(starts_on_land)
   for at, stop in stops {
     for mark in marks[stop.marks.from..stop.marks.to] {
-      depth -= mark.contact.side * @rims[mark.other].disks.size
+      match mark.other {
+        :rim(other) => depth -= mark.contact.side * @rims[other].disks.size
+        :border(border) => on_land += landing(@borders[border], mark.contact, stop.vertex)
+      }
     }
 
     is_last = at == stops.size - 1
@@ -344,8 +401,8 @@ fn Arrangement.add_edges(edit self, rim: Int, marks: [Mark], stops: [Stop], star
       to: next.vertex,
       start_angle: stop.angle,
       end_angle: if is_last { next.angle + tau } else { next.angle },
-      outer_depth: depth,
-      inner_depth: depth + @rims[rim].disks.size,
+      outer_depth: if on_land == 1 { depth } else { 0 },
+      inner_depth: if on_land == 1 { depth + @rims[rim].disks.size } else { 0 },
     })
   }
 }

@@ -1,6 +1,7 @@
 import big { Integer }
 import ./fine
 import ./places { rim_of, true_place }
+import ./plots { Polygon, box, is_in_plot, land_of, yard }
 import ./samples { awkward, circles, crowd, rosette }
 
 fn depths(triples: [(Int, Int, Int)]) -> List<(Int, Int)> {
@@ -102,4 +103,62 @@ test "that holds where floats put one point at two angles, 1.8e-15 apart" {
     (1363008748643008, -3062489107422456, 3352108647099400),
     (30521455890347415, -98396421009304888, 103021429504287113),
   ]))
+}
+
+// Returns the middle of an edge, and a small step toward its inside.
+fn middle_of(arrangement: Arrangement, edge: Edge) -> (Vector, Vector) {
+  match edge.course {
+    :counterclockwise(rim) => {
+      circle = arrangement.rims[rim].circle
+      middle = point_at(circle, (edge.start_angle + edge.end_angle) / 2.0)
+      (middle, (center(circle) - middle) * 1e-12)
+    }
+    :straight(_) => {
+      ends = [edge.from, edge.to].map(
+        at => center(arrangement.anchor(at)) + arrangement.vertices[at].offset
+      )
+      ((ends[0] + ends[1]) / 2.0, (ends[1] - ends[0]).perpendicular().normalize_or_zero() * 1e-12)
+    }
+  }
+}
+
+fn is_covered(circle: Circle, point: Vector) -> Bool {
+  (point - center(circle)).length() < F64(circle.radius)
+}
+
+fn expect_sound_on(polygons: [Polygon], all: [Circle]) {
+  arrangement = Arrangement(all, land_of(polygons))
+  for index, edge in arrangement.edges {
+    (middle, inward) = middle_of(arrangement, edge)
+    depths = [middle - inward, middle + inward].map(point => {
+      if is_in_plot(polygons, point.x, point.y) {
+        all.count(circle => is_covered(circle, point))
+      } else {
+        0
+      }
+    })
+
+    expect depths == [edge.outer_depth, edge.inner_depth]
+    for rim in arrangement.rims {
+      expect rim.covered.count(span => span.from <= index < span.to)
+        == Int(is_covered(rim.circle, middle + inward))
+    }
+  }
+
+  // No point is two vertices.
+  places = List.filled_by(
+    arrangement.vertices.size,
+    at => center(arrangement.anchor(at)) + arrangement.vertices[at].offset,
+  )
+  for place in places {
+    expect places.count(other => (other - place).length() < 1e-11) == 1
+  }
+}
+
+test "on land, each edge knows the depths beside it and the disks over it" (seed: u64) {
+  expect_sound_on(yard(seed), crowd(seed))
+}
+
+test "that holds with many circles and borders through one point" {
+  expect_sound_on([box(-9, -9, 9, 9), box(0, 0, 3, 3), [(0, 0), (-4, -3), (-3, -4)]], rosette())
 }

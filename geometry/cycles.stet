@@ -93,7 +93,7 @@ fn Tracer.successor(self, arrangement: Arrangement, arriving: Edge) -> Int {
   best
 }
 
-// A change from one rim to another, in order from right to left. Turning back onto a disk that's
+// A change from one course to another, in order from right to left. Turning back onto a disk that's
 // tangent from outside goes around the gap between them, so it's the sharpest right turn.
 type Turn = back | right | straight | left
 
@@ -107,23 +107,42 @@ fn is_further_left(arrangement: Arrangement, arriving: Edge, a: Edge, b: Edge) -
   turn(arrangement, b.course, b.start_angle, a) == :left
 }
 
-// Returns the turn from a rim onto an edge that starts at `angle` on that rim.
+// Returns the turn from a course onto an edge that starts at `angle` on that course.
 fn turn(arrangement: Arrangement, course: Course, angle: F64, onto: Edge) -> Turn {
-  sine = (onto.start_angle - angle).sin()
-  if sine.abs() > angle_doubt {
-    return if sine > 0.0 { :left } else { :right }
+  difference = onto.start_angle - angle
+  sine = difference.sin()
+  side = if sine.abs() > angle_doubt {
+    if sine > 0.0 { 1 } else { -1 }
+  } else {
+    exact_side(arrangement, onto.from, course, onto.course)
   }
 
-  (:counterclockwise(rim), :counterclockwise(onto_rim)) = (course, onto.course)
-  from_circle = arrangement.rims[rim].circle
-  onto_circle = arrangement.rims[onto_rim].circle
-  match relation(from_circle, onto_circle) {
-    :identical | :tangent_inside => :straight
-    :tangent_outside => :back
-    :crossing => {
-      point = arrangement.exact_offset(onto.from, from_circle)
-      if point.side_of(from_circle.center().to(onto_circle.center())) > 0 { :left } else { :right }
+  if side != 0 {
+    return if side > 0 { :left } else { :right }
+  }
+
+  if difference.cos() > 0.0 { :straight } else { :back }
+}
+
+// Returns 1 if one course heads left of another at a vertex, -1 if it heads right of it, and 0 if
+// they're tangent there.
+fn exact_side(arrangement: Arrangement, vertex: Int, from: Course, onto: Course) -> Int {
+  match (from, onto) {
+    (:counterclockwise(a), :counterclockwise(b)) => {
+      (circle, other) = (arrangement.rims[a].circle, arrangement.rims[b].circle)
+      match relation(circle, other) {
+        :identical | :tangent_inside | :tangent_outside => 0
+        :crossing =>
+          arrangement.exact_offset(vertex, circle).side_of(circle.center().to(other.center()))
+        :apart | :nested => panic("rims that share a vertex meet")
+      }
     }
-    :apart | :nested => panic("rims that share a vertex meet")
+    (:counterclockwise(rim), :straight(border)) => {
+      radial = arrangement.exact_offset(vertex, arrangement.rims[rim].circle)
+      radial.side_of(arrangement.borders[border].side.step().left())
+    }
+    (:straight(_), :counterclockwise(_)) => -exact_side(arrangement, vertex, onto, from)
+    (:straight(a), :straight(b)) =>
+      arrangement.borders[a].side.step().turn_to(arrangement.borders[b].side.step())
   }
 }

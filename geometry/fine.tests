@@ -29,6 +29,9 @@ fn quotient(a: Integer, b: Integer) -> Integer {
   (a.div_rem_truncated(b) else panic("nothing is divided by 0")).quotient
 }
 
+// Returns a / b, where both are whole or neither is.
+pub fn ratio(a: Integer, b: Integer) -> Integer { quotient(a.shl(places), b) }
+
 fn root(n: Integer) -> Integer { n.magnitude.sqrt().to_integer() }
 
 fn squared(n: Integer) -> Integer { n.mul(n) }

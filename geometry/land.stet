@@ -1,12 +1,36 @@
 // The ground inside a fence and outside every cut-out, and the parts of their sides that bound it.
 
 import big { Integer }
+import ./circle { Circle }
+import ./meeting { ExactPoint, Vector }
 import ./side { Corner, Side, Step }
+import ./surd { Surd }
 import ./tree { Tree }
 
 // A point where borders end, which is `near` + (x, y) / denominator. `near` is the point rounded
 // toward 0, and the fraction is in its lowest terms, so a point has only one form.
 pub data Node { near: Corner, x: Integer, y: Integer, denominator: Integer }
+
+// Returns a circle whose center the node is measured from, and whose bounds hold it.
+pub fn Node.anchor(self) -> Circle {
+  Circle { x: @near.x, y: @near.y, radius: if @x.is_zero() and @y.is_zero() { 0 } else { 1 } }
+}
+
+pub fn Node.exact_offset(self) -> ExactPoint {
+  ExactPoint { x: Surd.of(@x), y: Surd.of(@y), denominator: @denominator }
+}
+
+pub fn Node.offset(self) -> Vector {
+  parts = [@x, @y].map(part => part.divide_to_float(@denominator) else panic("it's below 1"))
+  Vector { x: parts[0], y: parts[1] }
+}
+
+// Returns the numerator and denominator of the node's position along a side, as `Position` has it.
+pub fn Node.position_on(self, side: Side) -> (Integer, Integer) {
+  step = side.step()
+  rest = @x.mul(Integer.from_i128(step.x)).add(@y.mul(Integer.from_i128(step.y)))
+  (side.start.to(@near).dot(step).mul(@denominator).add(rest), @denominator)
+}
 
 // A part of a side that runs from one node to another, with the land on its left. Borders only meet
 // at their nodes.

@@ -1,11 +1,7 @@
-import ./meeting { Vector }
 import ./plots { Polygon, box, is_in_plot, land_of, yard }
 
 fn place_of(node: Node) -> Vector {
-  [x, y] = [node.x, node.y].map(
-    part => part.divide_to_float(node.denominator) else panic("it fits")
-  ) else panic("there are two")
-  Vector { x: F64(node.near.x) + x, y: F64(node.near.y) + y }
+  Vector { x: F64(node.near.x), y: F64(node.near.y) } + node.offset()
 }
 
 test "a cut-out that reaches over the fence makes nodes between corners" {

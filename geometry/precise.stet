@@ -34,6 +34,12 @@ fn doubled_term(arrangement: Arrangement, index: Int, bits: Size) -> Integer {
   edge = arrangement.edges[index]
   match edge.course {
     :counterclockwise(rim) => arc_term(arrangement, arrangement.rims[rim].circle, edge, bits)
+    :straight(_) => {
+      origin = Circle { x: 0, y: 0, radius: 0 }
+      (start_x, start_y) = seen_from(arrangement, origin, edge.from, bits)
+      (end_x, end_y) = seen_from(arrangement, origin, edge.to, bits)
+      start_x.mul(end_y).sub(start_y.mul(end_x)).shr(bits)
+    }
   }
 }
 

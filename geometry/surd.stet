@@ -111,6 +111,10 @@ pub spec fn Surd.scaled_order(self, factor: Int, other: Surd, other_factor: Int)
   )
 }
 
+pub fn Surd.of(whole: Integer) -> Surd {
+  Surd { whole, coefficient: Integer.from_int(0), radicand: Nat.zero() }
+}
+
 pub fn Surd.plus(self, term: Integer) -> Surd { Surd { ..self, whole: @whole.add(term) } }
 
 pub fn Surd.times(self, factor: Integer) -> Surd {
