@@ -2,14 +2,17 @@
 
 pub module
 
-part outline
+part outline, plot
 
 import math { sum_of, tau }
 import ./geometry/area { Measure }
 import ./geometry/arrangement { Arrangement, Edge }
 import ./geometry/circle { Circle }
 import ./geometry/cycles { Cycle, Tracer }
+import ./geometry/land { Land }
 import ./geometry/loss
+import ./geometry/polygon
+import ./geometry/side { Corner, Side }
 
 // Any Int that isn't negative. `Radius.of(n)` checks a number that comes from outside.
 pub type Radius = circle.Radius
@@ -65,9 +68,20 @@ spec fn never_grows(areas: [F64]) -> Bool {
 
 // Works out what the disks cover. Each needs a label of its own.
 pub fn cover(disks: [Disk]) -> Coverage fails DuplicateLabel {
-  claim succeeds == every at in 0..disks.size {
+  claim succeeds == has_distinct_labels(disks)
+
+  cover_land(disks, none)
+}
+
+spec fn has_distinct_labels(disks: [Disk]) -> Bool {
+  every at in 0..disks.size {
     every earlier in 0..at { disks[earlier].label != disks[at].label }
   }
+}
+
+// With no land, the whole plane counts.
+fn cover_land(disks: [Disk], land: Land?) -> Coverage fails DuplicateLabel {
+  claim succeeds == has_distinct_labels(disks)
 
   var rims = Map<Text, Int?>()
   for at, disk in disks {
@@ -84,7 +98,7 @@ pub fn cover(disks: [Disk]) -> Coverage fails DuplicateLabel {
     rims[disk.label] = none
   }
 
-  arrangement = Arrangement(disks.map(disk => disk.rim()))
+  arrangement = Arrangement(disks.map(disk => disk.rim()), land)
   for index, rim in arrangement.rims {
     for disk in rim.disks { rims[disks[disk].label] = index }
   }

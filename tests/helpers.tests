@@ -1,4 +1,4 @@
-import disks { Coverage, Disk }
+import disks { Coverage, Disk, Plot, PlotCoverage, Polygon }
 import ../geometry/circle { Circle }
 import ../geometry/samples { circles }
 
@@ -13,6 +13,13 @@ pub fn labeled(all: [Circle]) -> List<Disk> {
 }
 
 pub fn cover(triples: [(Int, Int, Int)]) -> Coverage { disks.cover(labeled(circles(triples))) }
+
+// The first polygon is the fence.
+pub fn plot_of(polygons: [Polygon]) -> Plot { Plot(polygons[0], polygons[1..]) }
+
+pub fn cover_plot(triples: [(Int, Int, Int)], polygons: [Polygon]) -> PlotCoverage {
+  disks.cover_plot(labeled(circles(triples)), plot_of(polygons))
+}
 
 pub fn is_close(found: F64, wanted: F64, tolerance: F64 = 1e-13) -> Bool {
   (found - wanted).abs() <= tolerance * wanted.abs()

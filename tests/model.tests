@@ -1,14 +1,75 @@
 // A slow, plain way to measure small disks, which shares nothing with the package.
 //
-// It cuts the plane into vertical strips in which no circle starts, ends or crosses another. In a
-// strip, the circles' upper and lower halves are stacked, and the cell between two is integrated.
+// It cuts the plane into vertical strips in which no circle or side starts, ends or crosses
+// another. In a strip, the sides and the circles' upper and lower halves are stacked, and the cell
+// between two is integrated.
 
 import ../geometry/circle { Circle }
+import ../geometry/plots { Polygon, is_in_plot }
 
 // The upper (1) or lower (-1) half of a circle.
-data Half { circle: Circle, sign: F64, disk: Int }
+data Half { circle: Circle, sign: F64 }
 
-pub data Cell { left: F64, right: F64, floor: Half, ceiling: Half, disks: List<Int> }
+// The line y = (slope * x + intercept) / scale, in lowest terms.
+data Line { slope: Int, intercept: Int, scale: Int }
+
+type Curve = half(Half) | line(Line)
+
+pub data Cell { left: F64, right: F64, floor: Curve, ceiling: Curve, disks: List<Int> }
+
+fn Line.height(self, x: F64) -> F64 { (F64(@slope) * x + F64(@intercept)) / F64(@scale) }
+
+fn Curve.height(self, x: F64) -> F64 {
+  match self {
+    :half(half) => half.height(x)
+    :line(line) => line.height(x)
+  }
+}
+
+fn Curve.integral(self, x: F64) -> F64 {
+  match self {
+    :half(half) => half.integral(x)
+    :line(line) => x * line.height(x / 2.0)
+  }
+}
+
+// Returns the line of each side that isn't vertical.
+fn lines_of(polygons: [Polygon]) -> List<Line> {
+  var lines = List<Line>()
+  for polygon in polygons {
+    for at, (x1, y1) in polygon {
+      (x2, y2) = polygon[(at + 1) % polygon.size]
+      if x1 == x2 { continue }
+      common = (y2 - y1).gcd(x2 - x1) * (x2 - x1).sign()
+      (slope, scale) = ((y2 - y1) / common, (x2 - x1) / common)
+      _ = lines.push_unique(Line { slope, intercept: y1 * scale - x1 * slope, scale })
+    }
+  }
+
+  lines
+}
+
+fn cuts_along(a: Line, lines: [Line], circles: [Circle]) -> List<F64> {
+  var xs = List<F64>()
+  for b in lines {
+    closing = a.slope * b.scale - b.slope * a.scale
+    if closing != 0 {
+      xs.push(F64(b.intercept * a.scale - a.intercept * b.scale) / F64(closing))
+    }
+  }
+
+  for circle in circles {
+    lift = a.slope * circle.x + a.intercept - circle.y * a.scale
+    length_squared = a.slope * a.slope + a.scale * a.scale
+    rest = circle.radius * circle.radius * length_squared - lift * lift
+    if rest < 0 { continue }
+    for root in [-F64(rest).sqrt(), F64(rest).sqrt()] {
+      xs.push(F64(circle.x) + (F64(a.scale) * root - F64(a.slope * lift)) / F64(length_squared))
+    }
+  }
+
+  xs
+}
 
 fn Half.height(self, x: F64) -> F64 { F64(@circle.y) + @sign * @rise(x) }
 
@@ -30,8 +91,10 @@ fn Cell.area(self) -> F64 {
     + @floor.integral(@left)
 }
 
-fn cuts(circles: [Circle]) -> List<F64> {
-  var xs = List<F64>()
+fn cuts(circles: [Circle], polygons: [Polygon]) -> List<F64> {
+  var xs = polygons.flat_map(polygon => polygon.map(corner => F64(corner.0)))
+  lines = lines_of(polygons)
+  for line in lines { xs.append(cuts_along(line, lines, circles)) }
   for a in circles {
     xs.extend([F64(a.x - a.radius), F64(a.x + a.radius)])
     for b in circles {
@@ -56,31 +119,35 @@ fn cuts(circles: [Circle]) -> List<F64> {
   distinct
 }
 
-// Returns every cell that some disk covers, strip by strip from the left.
-pub fn cells(circles: [Circle]) -> List<Cell> {
-  xs = cuts(circles)
+// Returns every cell of a plot, strip by strip from the left. The first polygon is the fence. With
+// no polygons, it returns every cell that some disk covers.
+pub fn cells(circles: [Circle], polygons: [Polygon] = []) -> List<Cell> {
+  xs = cuts(circles, polygons)
   var all = List<Cell>()
   for strip in 1..xs.size {
     (left, right) = (xs[strip - 1], xs[strip])
     middle = (left + right) / 2.0
-    var halves = List<Half>(), disks = List<Int>()
+    var curves = lines_of(polygons).map(line => (Curve.line(line), -1)), disks = List<Int>()
     for disk, circle in circles {
       if (middle - F64(circle.x)).abs() >= F64(circle.radius) { continue }
-      for sign in [-1.0, 1.0] { halves.push(Half { circle, sign, disk }) }
+      for sign in [-1.0, 1.0] { curves.push((:half(Half { circle, sign }), disk)) }
     }
 
-    halves.sort_by(half => half.height(middle))
-    for at, floor in halves {
-      if floor.sign < 0.0 {
-        disks.push(floor.disk)
-      } else {
-        disks.retain(disk => disk != floor.disk)
+    curves.sort_by(((curve, _)) => curve.height(middle))
+    for at in 1..curves.size {
+      ((floor, disk), (ceiling, _)) = (curves[at - 1], curves[at])
+      if floor is :half(half) {
+        if half.sign < 0.0 { disks.push(disk) } else { disks.retain(other => other != disk) }
       }
 
-      if disks.is_empty() { continue }
-      ceiling = halves[at + 1]
-      if ceiling.circle == floor.circle and ceiling.sign == floor.sign { continue }
-      all.push(Cell { left, right, floor, ceiling, disks })
+      y = (floor.height(middle) + ceiling.height(middle)) / 2.0
+      counts = if polygons.is_empty() {
+        not disks.is_empty()
+      } else {
+        is_in_plot(polygons, middle, y)
+      }
+
+      if counts and ceiling != floor { all.push(Cell { left, right, floor, ceiling, disks }) }
     }
   }
 
@@ -115,10 +182,7 @@ pub fn piece_count(all: [Cell], depth: Int) -> Int {
 
 // Says whether b lies on top of a, or shares more than a point of a's right side.
 fn adjoins(a: Cell, b: Cell) -> Bool {
-  if a.left == b.left {
-    return a.ceiling.circle == b.floor.circle and a.ceiling.sign == b.floor.sign
-  }
-
+  if a.left == b.left { return a.ceiling == b.floor }
   if a.right != b.left { return false }
   x = a.right
   min(a.ceiling.height(x), b.ceiling.height(x)) - max(a.floor.height(x), b.floor.height(x)) > 1e-6
