@@ -1,4 +1,4 @@
-// The boundary at each depth, as loops of arcs.
+// The boundary at each depth, as loops of arcs and, on a plot, straight pieces.
 
 part of disks
 
@@ -43,8 +43,14 @@ fn Coverage.arcs_of(self, cycle: [Int]) -> List<Arc> {
 fn Coverage.from_corner(self, cycle: [Int]) -> List<Edge> {
   edges = cycle.map(edge => @arrangement.edges[edge])
   last = edges[edges.size - 1]
-  corner = edges.find_where(edge => edge.course != last.course) else return edges
+  corner = edges.find_where(edge => not @goes_on(last, edge)) else return edges
   edges[corner..] + edges[..corner]
+}
+
+// Says whether two edges that follow each other are on one circle or one line.
+fn Coverage.goes_on(self, edge: Edge, next: Edge) -> Bool {
+  (:straight(a), :straight(b)) = (edge.course, next.course) else return edge.course == next.course
+  @arrangement.borders[a].side.step().turn_to(@arrangement.borders[b].side.step()) == 0
 }
 
 fn Coverage.arc_of(self, rim: Int, run: [Edge]) -> Arc {
@@ -71,4 +77,70 @@ fn Coverage.disk_of(self, rim: Int) -> Disk { @disks[@arrangement.rims[rim].disk
 fn Coverage.point_of(self, index: Int) -> Point {
   (center, offset) = (@arrangement.anchor(index), @arrangement.vertices[index].offset)
   Point { x: F64(center.x) + offset.x, y: F64(center.y) + offset.y }
+}
+
+// Which way an arc runs around its disk, if y points up. It ends at the angle
+// `start_angle + sign * sweep`.
+pub table Direction | sign: F64 {
+  counterclockwise  | 1.0
+  clockwise         | -1.0
+}
+
+// A part of a loop on a plot. A straight piece runs from its first point to its second.
+pub type Piece = arc(Arc, Direction) | straight(Point, Point)
+
+pub fn Piece.start(self) -> Point {
+  match self {
+    :arc(arc, _) => arc.start
+    :straight(start, _) => start
+  }
+}
+
+pub fn Piece.end(self) -> Point {
+  match self {
+    :arc(arc, _) => arc.end
+    :straight(_, end) => end
+  }
+}
+
+// A closed boundary on a plot, with the ground that was asked for on its left. `area` is what it
+// encloses, whatever lies inside it, and is positive for a hole too.
+pub data PlotLoop { pieces: List<Piece>, area: F64, is_hole: Bool } where pieces_close(pieces)
+
+fn pieces_close(pieces: [Piece]) -> Bool {
+  pieces.size > 0
+    and pieces[pieces.size - 1].end() == pieces[0].start()
+    and every at in 1..pieces.size { pieces[at - 1].end() == pieces[at].start() }
+}
+
+// Returns the loops around the plot's ground that's covered by at least `depth` disks, and around
+// its holes. Loops never cross, though two may touch at a point.
+pub fn PlotCoverage.outline(self, depth: Depth = 1) -> List<PlotLoop> {
+  if depth > @max_depth() { return [] }
+  @covered.plot_loops(@covered.boundaries[depth - 1])
+}
+
+fn Coverage.plot_loops(self, boundaries: [Boundary]) -> List<PlotLoop> {
+  boundaries.map(boundary => PlotLoop {
+    pieces: @pieces_of(boundary.cycle),
+    area: boundary.measure.area.abs(),
+    is_hole: boundary.measure.area < 0.0,
+  })
+}
+
+fn Coverage.pieces_of(self, cycle: [Int]) -> List<Piece> {
+  edges = @from_corner(cycle)
+  var pieces = List<Piece>(), start = 0
+  for end in 1..=edges.size {
+    if end < edges.size and @goes_on(edges[end - 1], edges[end]) { continue }
+    run = edges[start..end]
+    pieces.push(match run[0].course {
+      :counterclockwise(rim) => :arc(@arc_of(rim, run), :counterclockwise)
+      :straight(_) => :straight(@point_of(run[0].from), @point_of(run[run.size - 1].to))
+    })
+
+    start = end
+  }
+
+  pieces
 }

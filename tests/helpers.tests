@@ -1,4 +1,4 @@
-import disks { Coverage, Disk, Plot, PlotCoverage, Polygon }
+import disks { Coverage, Disk, Plot, PlotCoverage, PlotLoop, Polygon }
 import ../geometry/circle { Circle }
 import ../geometry/samples { circles }
 
@@ -19,6 +19,21 @@ pub fn plot_of(polygons: [Polygon]) -> Plot { Plot(polygons[0], polygons[1..]) }
 
 pub fn cover_plot(triples: [(Int, Int, Int)], polygons: [Polygon]) -> PlotCoverage {
   disks.cover_plot(labeled(circles(triples)), plot_of(polygons))
+}
+
+// Describes each loop by its arcs' labels and a / for each straight piece. There's a - before a
+// clockwise arc, and a ! before a hole.
+pub fn shapes(loops: [PlotLoop]) -> List<Text> {
+  described = loops.map(ring => {
+    names: List<Text> = ring.pieces.map(piece => match piece {
+      :arc(arc, direction) => "{if direction == :clockwise { "-" } else { "" }}{arc.disk.label}"
+      :straight(_, _) => "/"
+    })
+
+    "{if ring.is_hole { "!" } else { "" }}{names.sorted().join("")}"
+  })
+
+  described.sorted()
 }
 
 pub fn is_close(found: F64, wanted: F64, tolerance: F64 = 1e-13) -> Bool {

@@ -1,0 +1,142 @@
+// The loops of small, crowded plots, checked against the ground on either side of them.
+
+import disks { Piece, PlotLoop, Point }
+import math { sum_of, tau }
+import ../geometry/circle { Circle }
+import ../geometry/plots { Polygon, box, is_in_plot, yard }
+import ../geometry/samples { crowd, rosette }
+import ./helpers { is_close, labeled, plot_of, shapes }
+import ./model
+
+// Returns a point partway along a piece, or a little to its left.
+fn point_on(piece: Piece, part: F64, left: F64 = 0.0) -> Point {
+  match piece {
+    :arc(arc, direction) => {
+      angle = arc.start_angle + direction.sign * part * arc.sweep
+      radius = F64(arc.disk.radius) - direction.sign * left
+      Point { x: F64(arc.disk.x) + radius * angle.cos(), y: F64(arc.disk.y) + radius * angle.sin() }
+    }
+    :straight(start, end) => {
+      (dx, dy, aside) = (end.x - start.x, end.y - start.y, left / distance(start, end))
+      Point { x: start.x + part * dx - aside * dy, y: start.y + part * dy + aside * dx }
+    }
+  }
+}
+
+fn distance(a: Point, b: Point) -> F64 { (a.x - b.x).hypot(a.y - b.y) }
+
+// Green's theorem, from nothing but what the piece says.
+fn area_under(piece: Piece) -> F64 {
+  (start, end) = (piece.start(), piece.end())
+  :arc(arc, direction) = piece else return (start.x * end.y - start.y * end.x) / 2.0
+  shift = F64(arc.disk.x) * (end.y - start.y) - F64(arc.disk.y) * (end.x - start.x)
+  (F64(arc.disk.radius * arc.disk.radius) * direction.sign * arc.sweep + shift) / 2.0
+}
+
+fn signed_area(ring: PlotLoop) -> F64 {
+  if ring.is_hole { -ring.area } else { ring.area }
+}
+
+fn could_be_one(piece: Piece, next: Piece) -> Bool {
+  match (piece, next) {
+    (:arc(a, _), :arc(b, _)) => a.disk == b.disk
+    (:straight(a, b), :straight(_, c)) =>
+      ((b.x - a.x) * (c.y - b.y) - (b.y - a.y) * (c.x - b.x)).abs() < 1e-12
+    else => false
+  }
+}
+
+// Says whether a point is on a piece, but not at its end.
+fn passes(piece: Piece, point: Point) -> Bool {
+  if distance(point, piece.end()) < 1e-10 { return false }
+  part = match piece {
+    :arc(arc, direction) => {
+      angle = (point.y - F64(arc.disk.y)).atan2(point.x - F64(arc.disk.x))
+      turned = direction.sign * (angle - arc.start_angle)
+      (turned - tau * (turned / tau + 1e-13).floor()) / arc.sweep
+    }
+    :straight(start, end) => distance(start, point) / distance(start, end)
+  }
+
+  part < 1.0 and distance(point_on(piece, part), point) < 1e-10
+}
+
+// `cells` is the model's idea of some ground, and `is_wanted` says whether a point is in it.
+fn expect_true_loops(loops: [PlotLoop], cells: [model.Cell], is_wanted: fn(Point) -> Bool) {
+  for ring in loops {
+    for at, piece in ring.pieces {
+      next = ring.pieces[(at + 1) % ring.pieces.size]
+      expect piece.end() == next.start()
+        and (ring.pieces.size == 1 or not could_be_one(piece, next))
+      expect distance(point_on(piece, 0.0), piece.start()) < 1e-12
+        and distance(point_on(piece, 1.0), piece.end()) < 1e-12
+      expect is_wanted(point_on(piece, 0.4321, 1e-11))
+        and not is_wanted(point_on(piece, 0.4321, -1e-11))
+      expect ring.pieces.size == 1 or ring.pieces.count(other => passes(other, piece.start())) == 1
+      if piece is :arc(arc, _) {
+        expect 0.0 <= arc.start_angle <= tau and 0.0 < arc.sweep <= tau
+      }
+    }
+
+    expect (sum_of(ring.pieces, area_under) - signed_area(ring)).abs() < 1e-11
+  }
+
+  expect (sum_of(loops, signed_area) - model.area(cells, 0)).abs() < 1e-9
+  expect loops.count(ring => not ring.is_hole) == model.piece_count(cells, 0)
+}
+
+fn depth_at(all: [Circle], point: Point) -> Int {
+  all.count(
+    circle => distance(point, Point { x: F64(circle.x), y: F64(circle.y) }) < F64(circle.radius)
+  )
+}
+
+fn expect_true_outlines(all: [Circle], polygons: [Polygon]) {
+  coverage = disks.cover_plot(labeled(all), plot_of(polygons))
+  cells = model.cells(all, polygons)
+  for depth in 1..=coverage.max_depth() + 1 {
+    expect_true_loops(
+      coverage.outline(depth),
+      cells.filter(cell => cell.disks.size >= depth),
+      point => {
+        is_in_plot(polygons, point.x, point.y) and depth_at(all, point) >= depth
+      },
+    )
+  }
+}
+
+test "loops close, run along the boundary, and are one for each piece of ground" (seed: u64) {
+  expect_true_outlines(crowd(seed).first_items(each(3, 14)), yard(seed))
+}
+
+test "that holds with many circles and sides through one point" {
+  expect_true_outlines(rosette(), [
+    box(-9, -9, 9, 9),
+    box(0, 0, 3, 3),
+    [(0, 0), (-4, -3), (-3, -4)],
+  ])
+}
+
+// Multiplying by 3 + 4i turns the plane and makes it five times as large.
+fn moved(x: Int, y: Int, unit: Int) -> (Int, Int) {
+  ((3 * x - 4 * y) * unit + 987_654_321_987, (4 * x + 3 * y) * unit - (1 << 60))
+}
+
+test "turning, enlarging and moving a plot changes only the scale" (seed: u64) {
+  unit = each(1_000_003, (1 << 56) + 1)
+  (all, polygons) = (crowd(seed), yard(seed))
+  small = disks.cover_plot(labeled(all), plot_of(polygons))
+  large = disks.cover_plot(
+    labeled(all.map(circle => {
+      (x, y) = moved(circle.x, circle.y, unit)
+      Circle { x, y, radius: 5 * circle.radius * unit }
+    })),
+    plot_of(polygons.map(polygon => polygon.map(((x, y)) => moved(x, y, unit)))),
+  )
+
+  scale = 25.0 * F64(unit) * F64(unit)
+  for depth in 1..=all.size + 1 {
+    expect shapes(large.outline(depth)) == shapes(small.outline(depth))
+    expect is_close(large.area(depth), small.area(depth) * scale, 1e-9)
+  }
+}
