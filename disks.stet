@@ -104,6 +104,15 @@ fn cover_land(disks: [Disk], land: Land?) -> Coverage fails DuplicateLabel {
   }
 
   layers = cycles.edges_by_depth(arrangement)
+  (boundaries, measured) = trace_and_measure(arrangement, layers)
+  Coverage { disks, arrangement, rims, layers, boundaries, areas: in_depth_order(measured) }
+}
+
+// Returns the boundaries and the area of each layer.
+fn trace_and_measure(
+  arrangement: Arrangement,
+  layers: [List<Int>],
+) -> (List<List<Boundary>>, List<F64>) {
   var tracer = Tracer(arrangement)
   boundaries = layers.map(layer => {
     tracer.trace(arrangement, layer)
@@ -114,7 +123,7 @@ fn cover_land(disks: [Disk], land: Land?) -> Coverage fails DuplicateLabel {
     area.total(arrangement, layers[layer], boundaries[layer].map(boundary => boundary.measure))
   })
 
-  Coverage { disks, arrangement, rims, layers, boundaries, areas: in_depth_order(measured) }
+  (boundaries, measured)
 }
 
 // Two depths can have areas so close that rounding puts them the wrong way around. The shallower

@@ -4,8 +4,9 @@ part of disks
 
 pub data Point { x: F64, y: F64 }
 
-// A piece of a disk's rim. It runs counterclockwise (if y points up) from `start` to `end`. Angles
-// are in radians from the x axis, and both are from 0 to tau. A whole circle sweeps exactly tau.
+// A piece of a disk's rim. It runs from `start` to `end`, counterclockwise (if y points up) unless
+// a `Piece` says otherwise. Angles are in radians from the x axis, and both are from 0 to tau. A
+// whole circle sweeps exactly tau.
 pub data Arc { disk: Disk, start: Point, end: Point, start_angle: F64, sweep: F64 }
 
 // A closed boundary, with the covered ground on its left. `area` is what it encloses, whatever lies
@@ -60,7 +61,8 @@ fn Coverage.arc_of(self, rim: Int, run: [Edge]) -> Arc {
     disk: @disk_of(rim),
     start: @point_of(first.from),
     end: @point_of(last.to),
-    start_angle: first.start_angle,
+    // A clockwise arc can start at the end of its rim's last edge, which is past tau.
+    start_angle: if first.start_angle > tau { first.start_angle - tau } else { first.start_angle },
     // Rounding could take an arc that's nearly a whole circle past one.
     sweep: min(sum_of(run, edge => area.sweep_of(@arrangement, rim, edge)), tau),
   }
@@ -120,6 +122,12 @@ pub fn PlotCoverage.outline(self, depth: Depth = 1) -> List<PlotLoop> {
   @covered.plot_loops(@covered.boundaries[depth - 1])
 }
 
+// Returns the loops around the plot's ground that's covered by fewer than `depth` disks, and around
+// its holes. Their arcs run clockwise.
+pub fn PlotCoverage.short_outline(self, depth: Depth = 1) -> List<PlotLoop> {
+  @covered.plot_loops(@short_boundaries[min(depth - 1, @max_depth())])
+}
+
 fn Coverage.plot_loops(self, boundaries: [Boundary]) -> List<PlotLoop> {
   boundaries.map(boundary => PlotLoop {
     pieces: @pieces_of(boundary.cycle),
@@ -136,6 +144,7 @@ fn Coverage.pieces_of(self, cycle: [Int]) -> List<Piece> {
     run = edges[start..end]
     pieces.push(match run[0].course {
       :counterclockwise(rim) => :arc(@arc_of(rim, run), :counterclockwise)
+      :clockwise(rim) => :arc(@arc_of(rim, run), :clockwise)
       :straight(_) => :straight(@point_of(run[0].from), @point_of(run[run.size - 1].to))
     })
 

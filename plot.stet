@@ -20,7 +20,7 @@ FaultyPolygon is Shown {
   }
 }
 
-pub type Plot { land: Land, whole_area: F64 }
+pub type Plot { land: Land, whole_area: F64 } where whole_area >= 0.0
 
 // Cut-outs may touch or overlap each other and the fence. They don't block spray.
 pub fn Plot.new(fence: Polygon, cut_outs: [Polygon] = []) -> Plot fails FaultyPolygon {
@@ -41,21 +41,55 @@ fn sides_of(corners: Polygon) -> List<Side>? {
 
 pub fn Plot.area(self) -> F64 { @whole_area }
 
-// What a set of disks covers of a plot. `cover_plot` makes one.
-pub type PlotCoverage { covered: Coverage }
+// What a set of disks covers of a plot, and what they leave short. `cover_plot` makes one.
+pub type PlotCoverage {
+  covered: Coverage,
+  whole_area: F64,
+  // This has an item for each depth from 1 up, and a last one for the whole plot.
+  short_boundaries: List<List<Boundary>>,
+  // These run from the deepest depth back to the shallowest that has any short ground.
+  short_areas: List<F64>,
+}
+  claim never_grows(@short_areas) and @whole_area >= 0.0
 
 // Works out what the disks cover of a plot. Each needs a label of its own, and may lie anywhere.
 pub fn cover_plot(disks: [Disk], plot: Plot) -> PlotCoverage fails DuplicateLabel {
   claim succeeds == has_distinct_labels(disks)
 
-  PlotCoverage { covered: cover_land(disks, plot.land) }
+  covered = cover_land(disks, plot.land)
+  layers = cycles.short_edges_by_depth(covered.arrangement, covered.max_depth() + 1)
+  (short_boundaries, measured) = trace_and_measure(covered.arrangement, layers)
+  for layer, short in measured {
+    gap = covered.area(layer + 1) + short - plot.area()
+    if not gap.abs() <= 3.0 * area.tolerance * plot.area() {
+      panic("each bit of a plot is either covered or short")
+    }
+  }
+
+  fully_covered = layers[..covered.max_depth()].partition_point(layer => layer.is_empty())
+  short_areas = in_depth_order(measured[fully_covered..covered.max_depth()].reversed())
+  PlotCoverage { covered, whole_area: plot.area(), short_boundaries, short_areas }
 }
 
 // Returns the most disks that cover any patch of the plot.
 pub fn PlotCoverage.max_depth(self) -> Size { @covered.max_depth() }
 
 // Returns the area of the plot that's covered by at least `depth` disks.
-pub fn PlotCoverage.area(self, depth: Depth = 1) -> F64 { @covered.area(depth) }
+pub fn PlotCoverage.area(self, depth: Depth = 1) -> F64 {
+  // Rounding mustn't take a part above the whole, or leave the whole looking like a part.
+  if @is_all_covered(depth) { @whole_area } else { min(@covered.area(depth), @whole_area) }
+}
+
+// Returns the area of the plot that's covered by fewer than `depth` disks. At depth 1 that's the
+// dry ground.
+pub fn PlotCoverage.short_area(self, depth: Depth = 1) -> F64 {
+  if depth > @max_depth() { return @whole_area }
+  if @is_all_covered(depth) { 0.0 } else { min(@short_areas[@max_depth() - depth], @whole_area) }
+}
+
+fn PlotCoverage.is_all_covered(self, depth: Depth) -> Bool {
+  depth <= @max_depth() - @short_areas.size
+}
 
 // Returns how much `area(depth)` would shrink if this disk alone were removed, or none if no disk
 // has the label.

@@ -32,6 +32,7 @@ pub fn enclosed(arrangement: Arrangement, forward: [Int], backward: [Int] = []) 
 // Returns the area of a whole layer, given those of its cycles. A thin frame is nearly all hole, so
 // parts that are each within `tolerance` can add up to something that isn't.
 pub fn total(arrangement: Arrangement, layer: [Int], parts: [Measure]) -> F64 {
+  if layer.is_empty() { return 0.0 }
   area = exact_sum(parts.map(part => part.area))
   sum = Measure { area, error: sum_of(parts, part => part.error) + rounding * area.abs() }
   if sum.is_good() { area } else { precise.enclosed(arrangement, layer) }
@@ -70,6 +71,7 @@ fn swept_from(arrangement: Arrangement, origin: Int, edge: Edge) -> (F64, F64) {
   length = chord.length()
   segment = match edge.course {
     :counterclockwise(rim) => segment_of(edge, F64(arrangement.rims[rim].circle.radius), length)
+    :clockwise(rim) => -segment_of(edge, F64(arrangement.rims[rim].circle.radius), length)
     :straight(_) => 0.0
   }
 
@@ -78,7 +80,7 @@ fn swept_from(arrangement: Arrangement, origin: Int, edge: Edge) -> (F64, F64) {
   reach = offset_size(arrangement, edge.from) + offset_size(arrangement, edge.to)
   drift = 16.0 * rounding * (reach + offset_size(arrangement, origin))
   lever_error = lever.length() * rounding * (reach + 4.0 * length)
-  error = drift * (length + drift) + lever_error + 512.0 * rounding * segment
+  error = drift * (length + drift) + lever_error + 512.0 * rounding * segment.abs()
   (lever.cross(chord) / 2.0 + segment, error)
 }
 
@@ -105,7 +107,7 @@ pub fn sweep_of(arrangement: Arrangement, rim: Int, edge: Edge) -> F64 {
 
 // A short edge's chord gives its angle more precisely than the difference of two angles does.
 fn sweep(edge: Edge, radius: F64, chord: F64) -> F64 {
-  difference = edge.end_angle - edge.start_angle
+  difference = (edge.end_angle - edge.start_angle).abs()
   if difference < 1.0 { 2.0 * (chord / (2.0 * radius)).asin() } else { difference }
 }
 

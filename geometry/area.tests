@@ -2,7 +2,7 @@
 // too small seldom shows in an answer, since that takes an area that's just at the tolerance.
 
 import ./circle { Circle }
-import ./cycles { Tracer, edges_by_depth }
+import ./cycles { Tracer, edges_by_depth, short_edges_by_depth }
 import ./fine
 import ./land { Land }
 import ./places { rim_of, true_place }
@@ -12,7 +12,10 @@ import ./samples { awkward, circles, frame, studded }
 fn expect_honest_bounds(all: [Circle], land: Land? = none) {
   arrangement = Arrangement(all, land)
   var tracer = Tracer(arrangement)
-  for layer in edges_by_depth(arrangement) {
+  var layers = edges_by_depth(arrangement)
+  layers.append(short_edges_by_depth(arrangement, layers.size + 1))
+  for layer in layers {
+    if layer.is_empty() { continue }
     for boundary in tracer.trace(arrangement, layer) + [layer] {
       truth = precise.enclosed(arrangement, boundary)
       measure = enclosed(arrangement, boundary)

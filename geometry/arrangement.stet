@@ -33,11 +33,18 @@ pub type Place = lone(Int) | meeting(Int, Curve, Contact) | node(Int)
 pub type Curve = rim(Int) | border(Int)
 
 // Which rim an edge follows and which way, or else which border.
-pub type Course = counterclockwise(Int) | straight(Int)
+pub type Course = counterclockwise(Int) | clockwise(Int) | straight(Int)
 
-// A piece of a rim or a border, from one vertex to the next. Its disk or the land is on its left,
-// which is its inside. The depths count the disks that cover the ground just outside it and just
-// inside it, and are 0 for ground that's off the land.
+pub fn Course.curve(self) -> Curve {
+  match self {
+    :counterclockwise(rim) | :clockwise(rim) => :rim(rim)
+    :straight(border) => :border(border)
+  }
+}
+
+// A piece of a rim or a border, from one vertex to the next. Its inside is its left, which is where
+// the disk or the land is unless it runs clockwise. The depths count the disks that cover the
+// ground just outside it and just inside it, and are 0 for ground that's off the land.
 pub data Edge {
   course: Course,
   from: Int,
@@ -48,8 +55,25 @@ pub data Edge {
   inner_depth: Int,
 }
 
-// The rims are in order of size. The straight edges come first, and then the others in order of rim
-// and then of angle.
+// Returns an edge of a rim, the other way around.
+pub fn Edge.reversed(self) -> Edge {
+  Edge {
+    course: match @course {
+      :counterclockwise(rim) => :clockwise(rim)
+      :clockwise(rim) => :counterclockwise(rim)
+      :straight(_) => panic("a border only runs one way")
+    },
+    from: @to,
+    to: @from,
+    start_angle: @end_angle,
+    end_angle: @start_angle,
+    outer_depth: @inner_depth,
+    inner_depth: @outer_depth,
+  }
+}
+
+// The rims are in order of size. The straight edges come first, then the counterclockwise ones in
+// order of rim and then of angle, and then the clockwise ones.
 pub type Arrangement {
   pub readonly rims: List<Rim>,
   pub readonly vertices: List<Vertex> = [],
@@ -86,6 +110,7 @@ pub fn Arrangement.new(circles: [Circle], land: Land? = none) -> Arrangement {
     arrangement.add_edges(rim, marks, stops, depth, is_on_land)
   }
 
+  if land is not none { arrangement.add_clockwise_edges() }
   arrangement
 }
 

@@ -181,3 +181,11 @@ fn landing(border: Border, contact: Contact, vertex: Int) -> Int {
     else => 0
   }
 }
+
+// Short ground lies outside the disks that bound it, so it needs each arc on the land in reverse.
+fn Arrangement.add_clockwise_edges(edit self) {
+  for index in 0..@edges.size {
+    edge = @edges[index]
+    if edge.course is :counterclockwise(_) and edge.inner_depth > 0 { @edges.push(edge.reversed()) }
+  }
+}

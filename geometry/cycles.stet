@@ -1,6 +1,6 @@
-// Joins the edges at each depth into closed loops, which have the covered ground on their left.
+// Joins the edges at each depth into closed loops, which have their ground on their left.
 
-import ./arrangement { Arrangement, Course, Edge }
+import ./arrangement { Arrangement, Course, Curve, Edge }
 import ./circle { relation }
 import ./meeting { angle_doubt }
 
@@ -14,6 +14,18 @@ pub fn edges_by_depth(arrangement: Arrangement) -> List<List<Int>> {
   for index, edge in arrangement.edges {
     layers.grow_to(edge.inner_depth, [])
     for layer in edge.outer_depth..edge.inner_depth { layers[layer].push(index) }
+  }
+
+  layers
+}
+
+// Returns, for each depth from 1 up to `deepest`, the edges that bound the land that's less deep.
+pub fn short_edges_by_depth(arrangement: Arrangement, deepest: Size) -> List<List<Int>> {
+  var layers = List.filled(deepest, List<Int>())
+  for index, edge in arrangement.edges {
+    // What's outside a border is never short, however deep the cover has to be.
+    end = if edge.course is :straight(_) { deepest } else { edge.outer_depth }
+    for layer in edge.inner_depth..end { layers[layer].push(index) }
   }
 
   layers
@@ -39,7 +51,7 @@ pub fn Tracer.new(arrangement: Arrangement) -> Tracer {
   }
 }
 
-// Joins one of `edges_by_depth`'s lists into cycles.
+// Joins the edges of one depth into cycles.
 pub fn Tracer.trace(edit self, arrangement: Arrangement, layer: [Int]) -> List<Cycle> {
   edges = arrangement.edges
   for edge in layer {
@@ -94,16 +106,17 @@ fn Tracer.successor(self, arrangement: Arrangement, arriving: Edge) -> Int {
 }
 
 // A change from one course to another, in order from right to left. Turning back onto a disk that's
-// tangent from outside goes around the gap between them, so it's the sharpest right turn.
-type Turn = back | right | straight | left
+// tangent from outside goes around the gap between them, so it's the sharpest right turn. But short
+// ground is the gap beside a tangent rim, and turning back at its tip is the sharpest left turn.
+type Turn = back | right | straight | left | tip
 
 fn is_further_left(arrangement: Arrangement, arriving: Edge, a: Edge, b: Edge) -> Bool {
   onto_a = turn(arrangement, arriving.course, arriving.end_angle, a)
   onto_b = turn(arrangement, arriving.course, arriving.end_angle, b)
   if onto_a != onto_b { return Int(onto_a) > Int(onto_b) }
 
-  // There's no tie to break. If two rims set off the same way, one's disk is inside the other's,
-  // and their edges are at different depths.
+  // There's no tie to break. If two edges set off the same way, one's ground is within the other's,
+  // and they're at different depths.
   turn(arrangement, b.course, b.start_angle, a) == :left
 }
 
@@ -114,21 +127,25 @@ fn turn(arrangement: Arrangement, course: Course, angle: F64, onto: Edge) -> Tur
   side = if sine.abs() > angle_doubt {
     if sine > 0.0 { 1 } else { -1 }
   } else {
-    exact_side(arrangement, onto.from, course, onto.course)
+    exact_side(arrangement, onto.from, course.curve(), onto.course.curve())
   }
 
+  // At a given angle, a clockwise edge heads the opposite way to any other.
+  (is_from_clockwise, is_onto_clockwise) = (course is :clockwise(_), onto.course is :clockwise(_))
+  is_flipped = is_from_clockwise != is_onto_clockwise
   if side != 0 {
-    return if side > 0 { :left } else { :right }
+    return if (side > 0) != is_flipped { :left } else { :right }
   }
 
-  if difference.cos() > 0.0 { :straight } else { :back }
+  if (difference.cos() > 0.0) != is_flipped { return :straight }
+  if is_from_clockwise or is_onto_clockwise { :tip } else { :back }
 }
 
-// Returns 1 if one course heads left of another at a vertex, -1 if it heads right of it, and 0 if
-// they're tangent there.
-fn exact_side(arrangement: Arrangement, vertex: Int, from: Course, onto: Course) -> Int {
+// Returns 1 if one curve heads left of another at a vertex, -1 if it heads right of it, and 0 if
+// they're tangent there. Rims are taken counterclockwise.
+fn exact_side(arrangement: Arrangement, vertex: Int, from: Curve, onto: Curve) -> Int {
   match (from, onto) {
-    (:counterclockwise(a), :counterclockwise(b)) => {
+    (:rim(a), :rim(b)) => {
       (circle, other) = (arrangement.rims[a].circle, arrangement.rims[b].circle)
       match relation(circle, other) {
         :identical | :tangent_inside | :tangent_outside => 0
@@ -137,12 +154,12 @@ fn exact_side(arrangement: Arrangement, vertex: Int, from: Course, onto: Course)
         :apart | :nested => panic("rims that share a vertex meet")
       }
     }
-    (:counterclockwise(rim), :straight(border)) => {
+    (:rim(rim), :border(border)) => {
       radial = arrangement.exact_offset(vertex, arrangement.rims[rim].circle)
       radial.side_of(arrangement.borders[border].side.step().left())
     }
-    (:straight(_), :counterclockwise(_)) => -exact_side(arrangement, vertex, onto, from)
-    (:straight(a), :straight(b)) =>
+    (:border(_), :rim(_)) => -exact_side(arrangement, vertex, onto, from)
+    (:border(a), :border(b)) =>
       arrangement.borders[a].side.step().turn_to(arrangement.borders[b].side.step())
   }
 }

@@ -34,6 +34,8 @@ fn doubled_term(arrangement: Arrangement, index: Int, bits: Size) -> Integer {
   edge = arrangement.edges[index]
   match edge.course {
     :counterclockwise(rim) => arc_term(arrangement, arrangement.rims[rim].circle, edge, bits)
+    :clockwise(rim) =>
+      arc_term(arrangement, arrangement.rims[rim].circle, edge.reversed(), bits).neg()
     :straight(_) => {
       origin = Circle { x: 0, y: 0, radius: 0 }
       (start_x, start_y) = seen_from(arrangement, origin, edge.from, bits)

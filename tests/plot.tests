@@ -1,6 +1,6 @@
 // The plots that were given with the request for them, and a few others with known answers.
 
-import disks { Disk, DuplicateLabel, FaultyPolygon, Plot, PlotCoverage }
+import disks { Disk, DuplicateLabel, FaultyPolygon, Plot, PlotLoop }
 import math { pi, tau }
 import ../geometry/plots { box }
 import ./helpers { cover_plot, is_close, shapes }
@@ -8,14 +8,28 @@ import ./helpers { cover_plot, is_close, shapes }
 // Says whether a number rounds to these six decimals.
 fn rounds_to(found: F64?, wanted: Str) -> Bool { found.map(n => n.to_fixed(6)) == wanted }
 
+fn has_corner(ring: PlotLoop, x: F64, y: F64) -> Bool {
+  ring.pieces.any(
+    piece => is_close(piece.start().x, x, 1e-15) and is_close(piece.start().y, y, 1e-15)
+  )
+}
+
 test "twelve sprinklers that stand head to head" {
   lawn = box(0, 0, 15, 10)
   coverage = cover_plot(List.filled_by(12, at => (at % 4 * 5, at / 4 * 5, 5)), [lawn])
   expect Plot(lawn).area() == 150.0 and coverage.max_depth() == 4
-  expect is_close(coverage.area(1), 150.0) and is_close(coverage.area(2), 150.0)
+  expect coverage.area(1) == 150.0 and coverage.area(2) == 150.0
+  expect coverage.short_area(1) == 0.0 and coverage.short_outline(1) == []
+  expect coverage.short_area(2) == 0.0 and coverage.short_outline(2) == []
   expect rounds_to(coverage.area(3), "123.966886") and coverage.area(5) == 0.0
   expect shapes(coverage.outline(1)) == ["////"] and shapes(coverage.outline(2)) == ["////"]
   expect coverage.outline(3).map(ring => ring.is_hole) == List.filled(6, false)
+  expect rounds_to(coverage.short_area(3), "26.033114")
+  expect coverage.short_outline(3).map(ring => ring.is_hole) == List.filled(17, false)
+  for depth in [5, Int.max_value()] {
+    expect coverage.short_area(depth) == 150.0 and shapes(coverage.short_outline(depth)) == ["////"]
+  }
+
   for disk in 0..12 { expect coverage.loss("{disk}") == 0.0 }
   expect rounds_to(coverage.loss("0", 2), "2.169426")
     and rounds_to(coverage.loss("5", 2), "8.677705")
@@ -27,12 +41,18 @@ test "a disk that touches three sides" {
   expect coverage.outline()[0].pieces[0] is :arc(arc, _)
     and arc.start_angle == 0.0
     and arc.sweep == tau
+
+  dry = coverage.short_outline().sorted_by(ring => ring.area)
+  expect dry.map(ring => ring.area.to_fixed(6)) == ["1.931417", "8.035662", "15.758588"]
+  expect shapes(dry) == ["-0//", "-0//", "-0//"]
+  expect has_corner(dry[1], 4.8, 5.4) and has_corner(dry[2], 4.8, 5.4)
 }
 
 test "a rim through the corners" {
   coverage = cover_plot([(0, 0, 5)], [box(-3, -4, 3, 4)])
   expect coverage.area() == 48.0 and coverage.loss("0") == 48.0
   expect shapes(coverage.outline()) == ["////"]
+  expect coverage.short_area() == 0.0 and coverage.short_outline() == []
 }
 
 test "a house" {
@@ -40,6 +60,8 @@ test "a house" {
   coverage = cover_plot([(10, 10, 5)], [fence, house])
   expect Plot(fence, [house]).area() == 384.0 and is_close(coverage.area(), 25.0 * pi - 16.0)
   expect shapes(coverage.outline()) == ["!////", "0"]
+  expect is_close(coverage.short_area(), 400.0 - 25.0 * pi)
+  expect shapes(coverage.short_outline()) == ["!-0", "////"]
 }
 
 test "a house and a drive" {
@@ -47,6 +69,8 @@ test "a house and a drive" {
   coverage = cover_plot([(10, 10, 5)], [fence, house, drive])
   expect Plot(fence, [house, drive]).area() == 368.0 and rounds_to(coverage.area(), "56.606889")
   expect shapes(coverage.outline()) == ["///////0"]
+  expect rounds_to(coverage.short_area(), "311.393111")
+  expect shapes(coverage.short_outline()) == ["-0///////"]
 }
 
 test "disks off the plot" {
@@ -57,22 +81,50 @@ test "disks off the plot" {
   expect is_close(coverage.loss("2") else 0.0, 4.0 * pi) and coverage.loss("3") is none
 }
 
+test "a dry speck" {
+  n = each(1_000_000_000_000, Int.max_value())
+  coverage = cover_plot([(0, 0, n)], [box(0, 0, n, 1)])
+  expect is_close(coverage.short_area(), 1.0 / (6.0 * F64(n)))
+  expect shapes(coverage.short_outline()) == ["-0//"]
+}
+
 const bare_fence: List<(Int, Int)> = [(0, 0), (0, 4), (4, 4), (4, 0), (2, 0), (0, 0)]
 
 test "no disks" {
   coverage = cover_plot([], [bare_fence])
   expect coverage.max_depth() == 0 and coverage.area() == 0.0 and Plot(bare_fence).area() == 16.0
+  expect coverage.short_area() == 16.0 and shapes(coverage.short_outline()) == ["////"]
 }
 
 test "no disks, and a cut-out that reaches over the fence" {
   cut_out = [(3, -1), (6, -1), (6, 5), (5, 5)]
   expect is_close(Plot(bare_fence, [cut_out]).area(), 46.0 / 3.0)
+  coverage = cover_plot([], [bare_fence, cut_out])
+  expect is_close(coverage.short_area(), 46.0 / 3.0)
+    and shapes(coverage.short_outline()) == ["/////"]
+  expect has_corner(coverage.short_outline()[0], 10.0 / 3.0, 0.0)
 }
 
 test "a cut-out that leaves no plot" {
   coverage = cover_plot([(2, 2, 1), (4, 4, 9)][..each(0, 2)], [bare_fence, box(0, 0, 4, 4)])
   expect Plot(bare_fence, [box(0, 0, 4, 4)]).area() == 0.0
   expect coverage.max_depth() == 0 and coverage.area() == 0.0 and coverage.outline() == []
+  expect coverage.short_area() == 0.0 and coverage.short_outline() == []
+}
+
+test "a disk that touches the fence once is a hole, and twice it splits the dry ground" {
+  expect shapes(cover_plot([(5, 2, 2)], [box(0, 0, 10, 10)]).short_outline()) == ["!-0", "////"]
+  expect shapes(cover_plot([(5, 2, 2)], [box(0, 0, 10, 4)]).short_outline()) == ["-0///", "-0///"]
+}
+
+test "a straight piece goes on from one polygon to another" {
+  coverage = cover_plot([], [box(0, 0, 10, 10), box(2, 2, 4, 4), box(4, 2, 6, 4), box(5, 2, 8, 4)])
+  expect shapes(coverage.short_outline()) == ["!////", "////"]
+}
+
+test "cut-outs that meet at corners split the plot there" {
+  coverage = cover_plot([(0, 0, 99)], [box(0, 0, 4, 4), box(0, 0, 2, 2), box(2, 2, 4, 4)])
+  expect shapes(coverage.outline()) == ["////", "////"] and coverage.area() == 8.0
 }
 
 test "a refusal names the fence if it's faulty, and otherwise the first faulty cut-out" {

@@ -20,6 +20,10 @@ fn expect_true_areas(all: [Circle], polygons: [Polygon]) {
     and coverage.max_depth() == model.max_depth(cells)
   for depth in 1..=coverage.max_depth() + 1 {
     expect agrees(coverage.area(depth), model.area(cells, depth))
+    expect agrees(
+      coverage.short_area(depth),
+      model.area(cells.filter(cell => cell.disks.size < depth), 0),
+    )
     for disk in 0..all.size {
       lost = cells.filter(cell => cell.disks.size == depth and cell.disks.has(disk))
       expect agrees(coverage.loss("{disk}", depth), model.area(lost, 0))

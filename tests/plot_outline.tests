@@ -98,9 +98,13 @@ fn expect_true_outlines(all: [Circle], polygons: [Polygon]) {
     expect_true_loops(
       coverage.outline(depth),
       cells.filter(cell => cell.disks.size >= depth),
-      point => {
-        is_in_plot(polygons, point.x, point.y) and depth_at(all, point) >= depth
-      },
+      point => is_in_plot(polygons, point.x, point.y) and depth_at(all, point) >= depth,
+    )
+
+    expect_true_loops(
+      coverage.short_outline(depth),
+      cells.filter(cell => cell.disks.size < depth),
+      point => is_in_plot(polygons, point.x, point.y) and depth_at(all, point) < depth,
     )
   }
 }
@@ -138,5 +142,7 @@ test "turning, enlarging and moving a plot changes only the scale" (seed: u64) {
   for depth in 1..=all.size + 1 {
     expect shapes(large.outline(depth)) == shapes(small.outline(depth))
     expect is_close(large.area(depth), small.area(depth) * scale, 1e-9)
+    expect shapes(large.short_outline(depth)) == shapes(small.short_outline(depth))
+    expect is_close(large.short_area(depth), small.short_area(depth) * scale, 1e-9)
   }
 }
