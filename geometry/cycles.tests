@@ -2,6 +2,7 @@ import big { Integer }
 import ./circle { Circle }
 import ./fine
 import ./places { rim_of, true_place }
+import ./plots { awkward_yard, land_of }
 import ./samples { awkward, circles, crowd, fan, rosette }
 
 // Returns the sizes of the cycles at each depth.
@@ -107,4 +108,54 @@ test "that holds for tangent rims whose floats seem to cross" {
     (-21140883055, 50738119332, 54966295943),
     (65970697666560, 35184372088832, 74766790688768),
   ]))
+}
+
+// Returns the angle at which an edge heads through one of its ends.
+fn true_heading(arrangement: Arrangement, edge: Edge, vertex: Int) -> Integer {
+  way = match edge.course.curve() {
+    :rim(rim) => {
+      radial = true_place(arrangement, rim, vertex)
+      sign = if edge.course is :clockwise(_) { -1 } else { 1 }
+      fine.Point { x: radial.y.mul_int(-sign), y: radial.x.mul_int(sign) }
+    }
+    :border(border) => {
+      step = arrangement.borders[border].side.step()
+      fine.Point { x: fine.of(step.x), y: fine.of(step.y) }
+    }
+  }
+
+  way.angle()
+}
+
+fn expect_true_turns_on(arrangement: Arrangement) {
+  for arriving in arrangement.edges {
+    before = true_heading(arrangement, arriving, arriving.to)
+    for leaving in arrangement.edges {
+      if leaving.from != arriving.to { continue }
+      turned = true_heading(arrangement, leaving, leaving.from).sub(before)
+      leftward = if turned.negative { turned.add(fine.tau) } else { turned }
+      wanted: Turn = if fine.is_noise(leftward) or fine.is_noise(leftward.sub(fine.tau)) {
+        :straight
+      } else if fine.is_noise(leftward.sub(fine.pi)) {
+        if [arriving, leaving].any(edge => edge.course is :clockwise(_)) { :tip } else { :back }
+      } else if leftward.compare(fine.pi) < 0 {
+        :left
+      } else {
+        :right
+      }
+
+      expect turn(arrangement, arriving.course, arriving.end_angle, leaving) == wanted
+    }
+  }
+}
+
+test "on land, every turn is the true one too" (seed: u64) {
+  (all, polygons) = awkward_yard(seed)
+  expect_true_turns_on(Arrangement(all, land_of(polygons)))
+}
+
+test "that holds for a rim and sides that cross at angles too small for floats" {
+  n = 1 << 60
+  fence = [(-n, -n), (n, -n), (n, each(-1, 1)), (0, 0), (-n, each(-2, 0, 2))]
+  expect_true_turns_on(Arrangement(circles([(0, -n, n), (0, -5, 5), (0, 5, 5)]), land_of([fence])))
 }

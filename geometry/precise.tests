@@ -3,7 +3,9 @@ import ./circle { Circle }
 import ./cycles { Tracer, edges_by_depth }
 import ./fine
 import ./places { rim_of, true_place }
+import ./plots { awkward_yard, land_of }
 import ./samples { awkward, crowd, near_misses }
+import ./side { Corner }
 
 expect quarter_turn(256).divide_to_float(one(255)) == pi
 
@@ -43,5 +45,16 @@ test "an edge's term is off by less than the noise that's allowed for" (seed: u6
       found = doubled_term(arrangement, index, bits).shr(bits - kept)
       expect found.sub(truth.shr(fine.places - kept)).magnitude.bit_length() <= noise_bits
     }
+  }
+}
+
+test "so is a straight edge's" (seed: u64) {
+  (all, polygons) = awkward_yard(seed)
+  arrangement = Arrangement(all, land_of(polygons))
+  for index, edge in arrangement.edges {
+    if edge.course is not :straight(_) { continue }
+    ends = [edge.from, edge.to].map(at => places.seen_from(arrangement, Corner { x: 0, y: 0 }, at))
+    truth = ends[0].x.mul(ends[1].y).sub(ends[0].y.mul(ends[1].x)).shr(2 * fine.places - 256)
+    expect doubled_term(arrangement, index, 256).sub(truth).magnitude.bit_length() <= noise_bits
   }
 }
