@@ -80,7 +80,7 @@ spec fn has_distinct_labels(disks: [Disk]) -> Bool {
 }
 
 // With no land, the whole plane counts.
-fn cover_land(disks: [Disk], land: Land?) -> Coverage fails DuplicateLabel {
+fn cover_land(disks: [Disk], land: read Land?) -> Coverage fails DuplicateLabel {
   claim succeeds == has_distinct_labels(disks)
 
   var rims = Map<Text, Int?>()

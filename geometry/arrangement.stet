@@ -89,25 +89,24 @@ data Mark { other: Curve, contact: Contact, angle: F64, vertex: Int? }
 // A vertex of a rim, and which of the rim's marks are there.
 data Stop { vertex: Int, angle: F64, marks: Span }
 
-pub fn Arrangement.new(circles: [Circle], land: Land? = none) -> Arrangement {
+pub fn Arrangement.new(circles: [Circle], land: read Land? = none) -> Arrangement {
   var arrangement = Arrangement { rims: distinct_rims(circles) }
   count = arrangement.rims.size
   grid = Grid(arrangement.rims.map(rim => rim.circle))
   var marks_by_rim = List.filled(count, List<Mark>()), entered_at = List.filled(count, -1)
-  if land is some(given) { arrangement.add_borders(given, edit marks_by_rim) }
+  var starts_on_land = List.filled(count, true)
+  if land is some(given) {
+    arrangement.add_borders(given, edit marks_by_rim)
+    starts_on_land = arrangement.starts_on(given)
+  }
+
   for rim in 0..count {
     var marks = replace(edit marks_by_rim[rim], [])
     containers = arrangement.mark_larger_rims(rim, grid, edit marks)
     stops = arrangement.add_vertices(rim, edit marks)
     arrangement.tell_larger_rims(rim, marks, stops, edit marks_by_rim)
     depth = arrangement.note_covers(rim, marks, stops, containers, edit entered_at)
-    is_on_land = if land is some(given) {
-      starts_on(given, arrangement.rims[rim].circle)
-    } else {
-      true
-    }
-
-    arrangement.add_edges(rim, marks, stops, depth, is_on_land)
+    arrangement.add_edges(rim, marks, stops, depth, starts_on_land[rim])
   }
 
   if land is not none { arrangement.add_clockwise_edges() }

@@ -161,14 +161,27 @@ fn Arrangement.exact_position(self, side: Side, landmark: Landmark) -> (Surd, In
   }
 }
 
-// Says whether a walk around a rim starts on the land. It starts just before angle 0.
-fn starts_on(land: Land, circle: Circle) -> Bool {
-  x = circle.x.checked_add(circle.radius) else return false
-  land.has(Probe {
-    corner: Corner { x, y: circle.y },
-    ahead: Step { x: 0, y: -1 },
-    aside: Step { x: -1, y: 0 },
+// Says whether the walk around each rim starts on the land. It starts just before angle 0.
+fn Arrangement.starts_on(self, land: Land) -> List<Bool> {
+  probes = @rims.map(rim => {
+    (x, y, radius) = (rim.circle.x, rim.circle.y, rim.circle.radius)
+    down = Step { x: 0, y: -1 }
+    match x.checked_add(radius) {
+      some(east) => Probe {
+        corner: Corner { x: east, y },
+        ahead: down,
+        aside: Step { x: -1, y: 0 },
+      }
+      // Any place beyond the Ints will do, since none is on the land.
+      none => Probe {
+        corner: Corner { x: Int.max_value(), y },
+        ahead: down,
+        aside: Step { x: 1, y: 0 },
+      }
+    }
   })
+
+  land.has_each(probes)
 }
 
 // Returns 1 if a walk around a rim crosses a border onto the land at this vertex, -1 if it crosses

@@ -3,9 +3,9 @@
 import big { Integer }
 import ./circle { Circle }
 import ./meeting { ExactPoint, Vector }
-import ./side { Corner, Side, Step }
+import ./side { Bounds, Corner, Side, Step }
 import ./surd { Surd }
-import ./tree { Tree }
+import ./tree { Tree, reaches_line }
 
 // A point where borders end, which is `near` + (x, y) / denominator. `near` is the point rounded
 // toward 0, and the fraction is in its lowest terms, so a point has only one form.
@@ -40,9 +40,8 @@ pub type Land {
   // The fence runs counterclockwise and the cut-outs clockwise. So the sides wind once around the
   // land, and less than once around any other ground.
   sides: List<Side>,
-  tree: Tree,
-  pub readonly nodes: List<Node> = [],
-  pub readonly borders: List<Border> = [],
+  pub readonly nodes: List<Node>,
+  pub readonly borders: List<Border>,
 }
 
 // Each polygon is as `sides_of` returns it.
@@ -52,18 +51,20 @@ pub fn Land.new(fence: [Side], cut_outs: [List<Side>]) -> Land {
     for side in reverse cut_out { sides.push(Side { start: side.end, end: side.start }) }
   }
 
-  var land = Land { sides, tree: Tree(sides.map(side => side.bounds())) }
-  var indexes = Map<Node, Int>()
+  tree = Tree(sides.map(side => side.bounds()))
+  starts =
+    sides.map(side => Probe { corner: side.start, ahead: side.step(), aside: side.step().left() })
+  start_windings = windings(sides, starts)
+  var borders = List<Border>(), indexes = Map<Node, Int>()
   for index, side in sides {
-    for (start, end) in land.bordering_parts(index) {
+    for (start, end) in bordering_parts(sides, tree, index, start_windings[index]) {
       from = indexes.get_or_insert(node_at(side, start), indexes.size)
       to = indexes.get_or_insert(node_at(side, end), indexes.size)
-      land.borders.push(Border { side, from, to })
+      borders.push(Border { side, from, to })
     }
   }
 
-  land.nodes = indexes.keys()
-  land
+  Land { sides, nodes: indexes.keys(), borders }
 }
 
 // A place that's on no side. It's a hair `ahead` of a corner, and then far less than that `aside`.
@@ -78,17 +79,47 @@ fn Probe.is_left_of(self, side: Side) -> Bool {
   (side.turn_to(@corner), step.turn_to(@ahead), step.turn_to(@aside)) > (0, 0, 0)
 }
 
-pub fn Land.has(self, probe: Probe) -> Bool { @winding(probe) == 1 }
+// Returns 1 or -1 if a side crosses the ray from the probe to the right, going up or down.
+fn Probe.crossings(self, side: Side) -> Int {
+  rise = Int(@is_below(side.end)) - Int(@is_below(side.start))
+  if rise != 0 and (rise > 0) == @is_left_of(side) { rise } else { 0 }
+}
 
-// Counts how often the sides wind counterclockwise around a place, by where they cross a ray from
-// it.
-fn Land.winding(self, probe: Probe) -> Int {
-  ray = Side { start: probe.corner, end: Corner { ..probe.corner, x: Int.max_value() } }
-  @tree.along(ray, ray.bounds()).sum(index => {
-    side = @sides[index]
-    rise = Int(probe.is_below(side.end)) - Int(probe.is_below(side.start))
-    if (rise > 0) == probe.is_left_of(side) { rise } else { 0 }
-  })
+// Says whether the side makes the same crossing for every probe in these bounds.
+fn crosses_alike(side: Side, bounds: Bounds) -> Bool {
+  reach = side.bounds()
+  if bounds.high.y < reach.low.y or bounds.low.y > reach.high.y or bounds.low.x > reach.high.x {
+    return true
+  }
+
+  reach.low.y < bounds.low.y and bounds.high.y < reach.high.y and not reaches_line(bounds, side)
+}
+
+// Says which of these places are on the land.
+pub fn Land.has_each(self, probes: [Probe]) -> List<Bool> {
+  windings(@sides, probes).map(winding => winding == 1)
+}
+
+// Counts how often the sides wind counterclockwise around each place. One ray can cross thousands
+// of sides of a jagged fence, so each side is counted for whole runs of probes at once.
+fn windings(sides: [Side], probes: [Probe]) -> List<Int> {
+  tree = Tree(probes.map(probe => Bounds { low: probe.corner, high: probe.corner }))
+  var changes = List.filled(probes.size, 0)
+  for side in sides {
+    var before = 0
+    for start in tree.runs(bounds => crosses_alike(side, bounds)) {
+      crossings = probes[tree.order[start]].crossings(side)
+      changes[start] += crossings - replace(edit before, crossings)
+    }
+  }
+
+  var found = List.filled(probes.size, 0), winding = 0
+  for at, probe in tree.order {
+    winding += changes[at]
+    found[probe] = winding
+  }
+
+  found
 }
 
 // How far along a side a point is, from 0 at its start to 1 at its end. The denominator is
@@ -104,15 +135,20 @@ fn whole(n: Int) -> Fraction {
 }
 
 // Walks along just left of a side, and returns the parts where that's on the land.
-fn Land.bordering_parts(self, index: Int) -> List<(Fraction, Fraction)> {
-  side = @sides[index]
+fn bordering_parts(
+  sides: [Side],
+  tree: Tree,
+  index: Int,
+  start_winding: Int,
+) -> List<(Fraction, Fraction)> {
+  side = sides[index]
   var changes: List<(Fraction, Int)> = [(whole(0), 0), (whole(1), 0)]
-  for other in @tree.along(side, side.bounds()) {
-    met = @sides[other]
+  for other in tree.along(side, side.bounds()) {
+    met = sides[other]
     if not side.meets(met) { continue }
     (start_turn, end_turn) = (side.turn_to(met.start), side.turn_to(met.end))
     if (start_turn > 0) != (end_turn > 0) {
-      // A crossing at the very start is behind the probe.
+      // The walk starts just past any crossing at the side's very start.
       place = crossing(side, met)
       if not place.numerator.is_zero() {
         changes.push((place, if end_turn > 0 { -1 } else { 1 }))
@@ -125,8 +161,7 @@ fn Land.bordering_parts(self, index: Int) -> List<(Fraction, Fraction)> {
   }
 
   changes.sort_with((a, b) => a.0.is_below(b.0))
-  var winding =
-    @winding(Probe { corner: side.start, ahead: side.step(), aside: side.step().left() })
+  var winding = start_winding
   var parts = List<(Fraction, Fraction)>()
   for at in 1..changes.size {
     (start, change) = changes[at - 1]

@@ -49,18 +49,22 @@ test "a side is a border, once, just where it has the land on one hand only" (se
 
 test "a probe finds the land, even from a corner or along a side" (seed: u64) {
   polygons = yard(seed)
-  land = land_of(polygons)
-  for x in -5..5 {
-    for y in -5..5 {
+  var probes = List<Probe>(), wanted = List<Bool>()
+  for x in -5..9 {
+    for y in -5..9 {
       for (dx, dy) in [(0, -1), (1, 0), (-1, 1), (2, 1)] {
         ahead = Step { x: dx, y: dy }
-        expect land.has(Probe { corner: Corner { x, y }, ahead, aside: ahead.left() })
-          == is_in_plot(
+        probes.push(Probe { corner: Corner { x, y }, ahead, aside: ahead.left() })
+        wanted.push(
+          is_in_plot(
             polygons,
             F64(x) + 1e-4 * F64(dx) - 1e-8 * F64(dy),
             F64(y) + 1e-4 * F64(dy) + 1e-8 * F64(dx),
           )
+        )
       }
     }
   }
+
+  expect land_of(polygons).has_each(probes) == wanted
 }

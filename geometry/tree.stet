@@ -3,15 +3,17 @@
 
 import ./side { Bounds, Corner, Side }
 
-pub type Tree { root: Branch? }
+// `order` has the shapes' indexes, with those of each branch together.
+pub type Tree { root: Branch?, pub readonly order: List<Int> }
 
-data Branch { bounds: Bounds, contents: Contents }
+data Branch { bounds: Bounds, size: Int, contents: Contents }
 type Contents = shape(Int) | halves(Branch, Branch)
 
 // Each shape is known by the index of its bounds.
 pub fn Tree.new(shapes: [Bounds]) -> Tree {
   var indexes = List.filled_by(shapes.size, index => index)
-  Tree { root: if shapes.is_empty() { none } else { branch_of(shapes, edit indexes) } }
+  root: Branch? = if shapes.is_empty() { none } else { branch_of(shapes, edit indexes) }
+  Tree { root, order: indexes }
 }
 
 fn branch_of(shapes: [Bounds], edit indexes: [Int]) -> Branch {
@@ -19,7 +21,7 @@ fn branch_of(shapes: [Bounds], edit indexes: [Int]) -> Branch {
   decreases indexes.size
 
   if indexes is [only] {
-    return Branch { bounds: shapes[only], contents: :shape(only) }
+    return Branch { bounds: shapes[only], size: 1, contents: :shape(only) }
   }
 
   // The shapes are halved across the way that their middles are most spread out.
@@ -34,7 +36,11 @@ fn branch_of(shapes: [Bounds], edit indexes: [Int]) -> Branch {
   half = indexes.size / 2
   first = branch_of(shapes, edit indexes[..half])
   second = branch_of(shapes, edit indexes[half..])
-  Branch { bounds: first.bounds.union(second.bounds), contents: :halves(first, second) }
+  Branch {
+    bounds: first.bounds.union(second.bounds),
+    size: indexes.size,
+    contents: :halves(first, second),
+  }
 }
 
 fn middle_of(bounds: Bounds) -> Bounds {
@@ -64,7 +70,24 @@ fn Branch.search(self, side: Side, within: Bounds, edit found: List<Int>) {
   }
 }
 
-fn reaches_line(bounds: Bounds, side: Side) -> Bool {
+// Cuts `order` into runs, and returns where each starts. A run is a single shape, or else shapes
+// whose joint bounds are `is_uniform`.
+pub fn Tree.runs(self, is_uniform: fn(Bounds) -> Bool) -> List<Int> {
+  var starts = List<Int>()
+  if @root is some(root) { root.add_runs(0, is_uniform, edit starts) }
+  starts
+}
+
+fn Branch.add_runs(self, start: Int, is_uniform: fn(Bounds) -> Bool, edit starts: List<Int>) {
+  if @contents is :halves(first, second) and not is_uniform(@bounds) {
+    first.add_runs(start, is_uniform, edit starts)
+    second.add_runs(start + first.size, is_uniform, edit starts)
+  } else {
+    starts.push(start)
+  }
+}
+
+pub fn reaches_line(bounds: Bounds, side: Side) -> Bool {
   step = side.step()
   (low, high) = (bounds.low, bounds.high)
   (left_x, right_x) = if step.y > 0 { (low.x, high.x) } else { (high.x, low.x) }
