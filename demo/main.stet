@@ -1,8 +1,12 @@
-// Reports how well some sprinklers water a lawn. With the argument `svg`, it draws the lawn
-// instead.
+// Reports how well some sprinklers water a lawn with a house on it, and where it stays dry. With
+// the argument `svg`, it draws the lawn instead.
 
-import disks { Coverage, Disk, Loop }
+import disks { Disk, Piece, Plot, PlotCoverage, PlotLoop, Polygon }
 import markup
+
+const fence: Polygon = [(-11, -5), (20, -5), (20, 9), (15, 16), (-11, 16)]
+const house: Polygon = [(3, 4), (10, 4), (10, 10), (3, 10)]
+const drive: Polygon = [(5, 9), (8, 9), (8, 17), (5, 17)]
 
 fn sprinklers() -> List<Disk> {
   [
@@ -16,25 +20,49 @@ fn sprinklers() -> List<Disk> {
   ]
 }
 
-fn report(all: [Disk], coverage: Coverage) {
+fn shape_of(loops: [PlotLoop]) -> Text {
+  holes = loops.count(ring => ring.is_hole)
+  "{(loops.size - holes).with_noun("patch", "patches")}, {holes.with_noun("hole", "holes")}"
+}
+
+fn report(all: [Disk], lawn: Plot, coverage: PlotCoverage) {
+  Console.print("Lawn: {lawn.area().to_fixed(2)} m²")
   for depth in 1..=coverage.max_depth() {
-    loops = coverage.outline(depth)
-    holes = loops.count(ring => ring.is_hole)
-    shape =
-      "{(loops.size - holes).with_noun("patch", "patches")}, {holes.with_noun("hole", "holes")}"
+    shape = shape_of(coverage.outline(depth))
     Console.print("Watered by {depth} or more: {coverage.area(depth).to_fixed(2)} m² ({shape})")
   }
 
+  dry = coverage.short_outline()
+  Console.print("Dry: {coverage.short_area().to_fixed(2)} m² ({shape_of(dry)})")
+  for ring in dry.sorted_by(ring => -ring.area) {
+    corner = ring.pieces[0].start()
+    kind = if ring.is_hole { "A hole" } else { "A patch" }
+    Console.print(
+      "  {kind} of {ring.area.to_fixed(2)} m², from ({corner.x.to_fixed(1)}, {corner.y.to_fixed(1)})"
+    )
+  }
+
   for disk in all {
-    dry = coverage.loss(disk.label) else panic("every sprinkler has a loss")
-    Console.print("Without {disk.label}, {dry.to_fixed(2)} m² would go dry")
+    lost = coverage.loss(disk.label) else panic("every sprinkler has a loss")
+    Console.print("Without {disk.label}, {lost.to_fixed(2)} m² more would go dry")
   }
 }
 
-fn picture(all: [Disk], coverage: Coverage) -> Html {
+fn picture(all: [Disk], coverage: PlotCoverage) -> Html {
   var shapes = List<Html>()
+  for (cut_out, color) in [(drive, "#cccccc"), (house, "#a5553a")] {
+    points = cut_out.map(((x, y)) => "{x},{y}").join(" ")
+    shapes.push("""
+      <polygon points="{points}" fill="{color}"/>
+      """)
+  }
+
+  shapes.push("""
+    <path d="{path_of(coverage.short_outline())}" fill="#e9c46a" stroke="#7a5c12" stroke-width="0.08"/>
+    """)
+
   for depth in 1..=coverage.max_depth() {
-    path = coverage.outline(depth).map(path_of).join(" ")
+    path = path_of(coverage.outline(depth))
     shapes.push("""
       <path d="{path}" fill="#1779ba" fill-opacity="0.3" stroke="#0b3c5d" stroke-width="0.08"/>
       """)
@@ -51,27 +79,36 @@ fn picture(all: [Disk], coverage: Coverage) -> Html {
     """
 }
 
-// SVG can't draw a whole circle as one arc, so each arc is drawn in two halves.
-fn path_of(ring: Loop) -> Text {
-  var path = "M {ring.arcs[0].start.x} {ring.arcs[0].start.y}"
-  for arc in ring.arcs {
-    radius = F64(arc.disk.radius)
-    angle = arc.start_angle + arc.sweep / 2.0
-    middle = "{F64(arc.disk.x) + radius * angle.cos()} {F64(arc.disk.y) + radius * angle.sin()}"
-    path.add(
-      " A {radius} {radius} 0 0 1 {middle} A {radius} {radius} 0 0 1 {arc.end.x} {arc.end.y}"
-    )
+fn path_of(loops: [PlotLoop]) -> Text {
+  var path = ""
+  for ring in loops {
+    path.add("M {ring.pieces[0].start().x} {ring.pieces[0].start().y} ")
+    for piece in ring.pieces { path.add(step_of(piece)) }
+    path.add("Z ")
   }
 
-  path + " Z"
+  path
+}
+
+fn step_of(piece: Piece) -> Text {
+  end = "{piece.end().x} {piece.end().y}"
+  :arc(arc, direction) = piece else return "L {end} "
+
+  // SVG can't draw a whole circle as one arc, so each arc is drawn in two halves.
+  radius = F64(arc.disk.radius)
+  angle = arc.start_angle + direction.sign * arc.sweep / 2.0
+  middle = "{F64(arc.disk.x) + radius * angle.cos()} {F64(arc.disk.y) + radius * angle.sin()}"
+  bend = "A {radius} {radius} 0 0 {Int(direction == :counterclockwise)}"
+  "{bend} {middle} {bend} {end} "
 }
 
 fn main() {
   all = sprinklers()
-  coverage = disks.cover(all)
+  lawn = Plot(fence, [house, drive])
+  coverage = disks.cover_plot(all, lawn)
   if Env.args() is ["svg"] {
     Console.print(picture(all, coverage).text())
   } else {
-    report(all, coverage)
+    report(all, lawn, coverage)
   }
 }
