@@ -154,12 +154,15 @@ fn exact_side(arrangement: Arrangement, vertex: Int, from: Curve, onto: Curve) -
         :apart | :nested => panic("rims that share a vertex meet")
       }
     }
-    (:rim(rim), :border(border)) => {
-      radial = arrangement.exact_offset(vertex, arrangement.rims[rim].circle)
-      radial.side_of(arrangement.borders[border].side.step().left())
-    }
-    (:border(_), :rim(_)) => -exact_side(arrangement, vertex, onto, from)
+    (:rim(rim), :border(border)) => border_side(arrangement, vertex, rim, border)
+    (:border(border), :rim(rim)) => -border_side(arrangement, vertex, rim, border)
     (:border(a), :border(b)) =>
       arrangement.borders[a].side.step().turn_to(arrangement.borders[b].side.step())
   }
+}
+
+// A border heads left of a rim just where it's heading into the disk.
+fn border_side(arrangement: Arrangement, vertex: Int, rim: Int, border: Int) -> Int {
+  radial = arrangement.exact_offset(vertex, arrangement.rims[rim].circle)
+  radial.side_of(arrangement.borders[border].side.step().left())
 }
