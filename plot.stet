@@ -55,6 +55,7 @@ pub type PlotCoverage {
 // Works out what the disks cover of a plot. Each needs a label of its own, and may lie anywhere.
 pub fn cover_plot(disks: [Disk], plot: Plot) -> PlotCoverage fails DuplicateLabel {
   claim succeeds == has_distinct_labels(disks)
+  claim if succeeds { result.whole_area == plot.area() }
 
   covered = cover_land(disks, plot.land)
   layers = cycles.short_edges_by_depth(covered.arrangement, covered.max_depth() + 1)
@@ -94,3 +95,21 @@ fn PlotCoverage.is_all_covered(self, depth: Depth) -> Bool {
 // Returns how much `area(depth)` would shrink if this disk alone were removed, or none if no disk
 // has the label.
 pub fn PlotCoverage.loss(self, label: Str, depth: Depth = 1) -> F64? { @covered.loss(label, depth) }
+
+pub proof fn covered_area_never_grows(coverage: PlotCoverage, shallow: Depth, deep: Depth) {
+  require shallow <= deep
+
+  claim coverage.whole_area >= coverage.area(shallow) >= coverage.area(deep) >= 0.0
+}
+
+pub proof fn short_area_never_shrinks(coverage: PlotCoverage, shallow: Depth, deep: Depth) {
+  require shallow <= deep
+
+  claim 0.0 <= coverage.short_area(shallow) <= coverage.short_area(deep) <= coverage.whole_area
+}
+
+pub proof fn all_is_short_beyond_the_deepest(coverage: PlotCoverage, depth: Depth) {
+  require depth > coverage.max_depth()
+
+  claim coverage.area(depth) == 0.0 and coverage.short_area(depth) == coverage.whole_area
+}

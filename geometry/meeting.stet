@@ -43,7 +43,7 @@ pub data Meeting { circle: Circle, other: Circle, contact: Contact }
 pub data ExactPoint { x: Surd, y: Surd, denominator: Integer }
 
 // Says whether the point is exactly `radius` from (x, y).
-spec fn ExactPoint.is_on(self, x: Int, y: Int, radius: Int) -> Bool {
+pub spec fn ExactPoint.is_on(self, x: Int, y: Int, radius: Int) -> Bool {
   scale = @denominator.value()
   scale > 0
     and @x.radicand.value() == @y.radicand.value()
@@ -59,7 +59,7 @@ spec fn ExactPoint.is_on(self, x: Int, y: Int, radius: Int) -> Bool {
 
 // Says whether (a + b * sqrt(n), c + d * sqrt(n)) has this length. Its square has a whole term and
 // a root term, which has to vanish.
-spec fn has_length(a: Int, b: Int, c: Int, d: Int, n: Int, length: Int) -> Bool {
+pub spec fn has_length(a: Int, b: Int, c: Int, d: Int, n: Int, length: Int) -> Bool {
   opaque
   a * a + c * c + (b * b + d * d) * n == length * length and a * b + c * d == 0
 }

@@ -1,6 +1,8 @@
 // The straight sides of polygons with integer corners, and exactly how points and other sides lie
 // to them.
 
+part proofs/side
+
 import big { Integer }
 import ./surd { sign_of }
 
@@ -84,4 +86,21 @@ pub fn Bounds.overlaps(self, other: Bounds) -> Bool {
     and other.low.x <= @high.x
     and @low.y <= other.high.y
     and other.low.y <= @high.y
+}
+
+// The point that's part / whole of the way along the side, times `whole`.
+spec fn Side.at(self, part: Int, whole: Int) -> (Int, Int) {
+  (@start.x * (whole - part) + @end.x * part, @start.y * (whole - part) + @end.y * part)
+}
+
+// Sides that share a point are always said to meet.
+pub proof fn meeting_is_never_missed(first: Side, second: Side, a: Int, b: Int, whole: Int) {
+  require whole > 0, 0 <= a <= whole, 0 <= b <= whole, first.at(a, whole) == second.at(b, whole)
+
+  claim first.meets(second)
+
+  ends_straddle(first, second, a, b, whole)
+  ends_straddle(second, first, b, a, whole)
+  ranges_overlap(first.start.x, first.end.x, a, second.start.x, second.end.x, b, whole)
+  ranges_overlap(first.start.y, first.end.y, a, second.start.y, second.end.y, b, whole)
 }
