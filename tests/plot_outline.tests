@@ -126,6 +126,13 @@ fn moved(x: Int, y: Int, unit: Int) -> (Int, Int) {
   ((3 * x - 4 * y) * unit + 987_654_321_987, (4 * x + 3 * y) * unit - (1 << 60))
 }
 
+// A whole circle has no corner.
+fn corners_of(loops: [PlotLoop]) -> List<Point> {
+  loops
+    .filter(ring => ring.pieces.size > 1)
+    .flat_map(ring => ring.pieces.map(piece => piece.start()))
+}
+
 test "turning, enlarging and moving a plot changes only the scale" (seed: u64) {
   unit = each(1_000_003, (1 << 56) + 1)
   (all, polygons) = (crowd(seed), yard(seed))
@@ -144,5 +151,18 @@ test "turning, enlarging and moving a plot changes only the scale" (seed: u64) {
     expect is_close(large.area(depth), small.area(depth) * scale, 1e-9)
     expect shapes(large.short_outline(depth)) == shapes(small.short_outline(depth))
     expect is_close(large.short_area(depth), small.short_area(depth) * scale, 1e-9)
+
+    found = corners_of(large.outline(depth) + large.short_outline(depth))
+    (x, y) = moved(0, 0, unit)
+    for corner in corners_of(small.outline(depth) + small.short_outline(depth)) {
+      wanted = Point {
+        x: (3.0 * corner.x - 4.0 * corner.y) * F64(unit) + F64(x),
+        y: (4.0 * corner.x + 3.0 * corner.y) * F64(unit) + F64(y),
+      }
+
+      expect found.any(
+        point => distance(point, wanted) < 2e-13 * F64(unit) + 5e-16 * wanted.y.abs()
+      )
+    }
   }
 }
