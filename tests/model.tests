@@ -75,7 +75,10 @@ fn Half.height(self, x: F64) -> F64 { F64(@circle.y) + @sign * @rise(x) }
 
 fn Half.rise(self, x: F64) -> F64 {
   run = x - F64(@circle.x)
-  max((F64(@circle.radius) - run) * (F64(@circle.radius) + run), 0.0).sqrt()
+
+  // At the circle's ends, the root would turn the least rounding into a gap that seems real.
+  if F64(@circle.radius) - run.abs() < 1e-13 { return 0.0 }
+  ((F64(@circle.radius) - run) * (F64(@circle.radius) + run)).sqrt()
 }
 
 fn Half.integral(self, x: F64) -> F64 {
@@ -185,5 +188,5 @@ fn adjoins(a: Cell, b: Cell) -> Bool {
   if a.left == b.left { return a.ceiling == b.floor }
   if a.right != b.left { return false }
   x = a.right
-  min(a.ceiling.height(x), b.ceiling.height(x)) - max(a.floor.height(x), b.floor.height(x)) > 1e-6
+  min(a.ceiling.height(x), b.ceiling.height(x)) - max(a.floor.height(x), b.floor.height(x)) > 1e-11
 }

@@ -4,7 +4,7 @@ import disks { Piece, PlotLoop, Point }
 import math { sum_of, tau }
 import ../geometry/circle { Circle }
 import ../geometry/plots { Polygon, box, is_in_plot, yard }
-import ../geometry/samples { crowd, rosette }
+import ../geometry/samples { circles, crowd, rosette }
 import ./helpers { is_close, labeled, plot_of, shapes }
 import ./model
 
@@ -119,6 +119,11 @@ test "that holds with many circles and sides through one point" {
     box(0, 0, 3, 3),
     [(0, 0), (-4, -3), (-3, -4)],
   ])
+}
+
+test "that holds where a rim's crossing is a thousandth away from a point of tangency" {
+  all = circles([(0, 1, 3), (1, -1, 5), (3, 5, 4), (5, 4, 5)])
+  expect_true_outlines(all, [box(-4, -2, 6, 6)])
 }
 
 // Multiplying by 3 + 4i turns the plane and makes it five times as large.
