@@ -1,5 +1,5 @@
 # disks
-A Stet package that computes the area and the arc-by-arc boundary of overlapping disks: of their union, with its holes, and of the ground that's covered at least twice, three times or more. It also says how much would be lost without any one disk.
+A Stet package that computes the area and the arc-by-arc boundary of overlapping disks: of their union, with its holes, and of the ground that's covered at least twice, three times or more. It also says how much would be lost without any one disk. Given a plot, it measures only the ground on it, and finds the ground that stays dry.
 
 Add it to a program with `stet add PATH/TO/THIS/FOLDER local/disks`, and then:
 
@@ -36,19 +36,64 @@ fn main() {
 | `coverage.max_depth()` | The most disks that cover any patch of ground. |
 | `disk.relation_to(other)` | `:apart`, `:tangent_outside`, `:crossing`, `:tangent_inside`, `:nested` or `:identical`. |
 
-A center can be any two Ints, and a radius any Int that isn't negative. Check a radius from outside with `Radius.of(n)`. Every arc runs counterclockwise around its own disk (if y points up), so the covered ground is on its left.
+A center can be any two Ints, and a radius any Int that isn't negative. Check a radius from outside with `Radius.of(n)`. In a `Loop`, every arc runs counterclockwise around its own disk (if y points up), so the covered ground is on its left.
 
-demo/main.stet reports on a lawn's sprinklers, and shows how to draw the loops as SVG. Build it with `stet build demo/main.stet -o tmp/demo`, and run `tmp/demo` or `tmp/demo svg > tmp/lawn.svg`.
+## On a plot
+A plot is the ground inside one fence and outside any number of cut-outs, such as a house or a drive.
+
+```stet
+import local/disks { Disk, Plot }
+
+fn main() {
+  fence = [(0, 0), (20, 0), (20, 20), (0, 20)]
+  house = [(8, 8), (12, 8), (12, 12), (8, 12)]
+  lawn = Plot(fence, [house])
+  coverage = disks.cover_plot([Disk { label: "middle", x: 10, y: 10, radius: 5 }], lawn)
+
+  Console.print("lawn: {lawn.area().to_fixed(2)}")  // 384.00
+  Console.print("covered: {coverage.area().to_fixed(2)}")  // 62.54
+  Console.print("dry: {coverage.short_area().to_fixed(2)}")  // 321.46
+
+  for boundary in coverage.short_outline() {
+    for piece in boundary.pieces {
+      match piece {
+        :arc(arc, direction) => Console.print("{direction.name} around {arc.disk.label}")
+        :straight(start, end) => Console.print("({start.x}, {start.y}) to ({end.x}, {end.y})")
+      }
+    }
+  }
+}
+```
+
+| Call | What it returns |
+|-|-|
+| `Plot(fence, cut_outs = [])` | A `Plot`. It fails with a `FaultyPolygon`, which is `:fence`, or else `:cut_out(index)` for the first faulty one, counting from 0. |
+| `plot.area()` | The plot's area. |
+| `cover_plot(disks, plot)` | A `PlotCoverage`. It fails with `DuplicateLabel` as `cover` does. |
+| `coverage.area(depth = 1)`, `loss(label, depth = 1)`, `max_depth()` | As above, counting only ground in the plot. |
+| `coverage.outline(depth = 1)` | The boundary of the covered ground, as a list of `PlotLoop { pieces, area, is_hole }`. Each piece is `:arc(arc, direction)` or `:straight(start, end)`, and has `start()` and `end()`. |
+| `coverage.short_area(depth = 1)` | The area of the plot that fewer than `depth` disks cover. At depth 1 that's the dry ground, and beyond the deepest depth it's the whole plot. |
+| `coverage.short_outline(depth = 1)` | The boundary of that ground, in the same form. |
+
+A polygon is a list of `(x, y)` corners, which can be any Ints. It may run either way and be concave. A corner may lie along a straight side, and one that's repeated at once, or a last one that repeats the first, counts once. A polygon is refused if it has fewer than three different corners, or if its sides cross, overlap or touch anywhere but end to end. Cut-outs may touch or overlap each other and the fence. They don't block spray, and a disk's center may lie anywhere.
+
+The ground that you asked for is always on a loop's left. So `direction` is `:counterclockwise` for covered ground and `:clockwise` for short ground, and an arc ends at the angle `start_angle + direction.sign * sweep`.
+
+demo/main.stet reports on a lawn with a house, its sprinklers and its dry patches, and shows how to draw the loops as SVG. Build it with `stet build demo/main.stet -o tmp/demo`, and run `tmp/demo` or `tmp/demo svg > tmp/lawn.svg`.
 
 ## Accuracy and speed
-Which circles touch, which crossings coincide and what order they come in are all decided exactly. Floats make the clear calls, and big integers make the close ones.
+Which circles touch, which crossings coincide and what order they come in are all decided exactly. So is whether a rim touches a side, crosses it or passes through a corner. Floats make the clear calls, and big integers make the close ones.
 
-The numbers that come back are floats. Each depth's area, each loss and each loop's area is within a billionth of its own size, even for a speck between huge disks, and is usually far closer. The area at a depth is that of its loops less its holes, but take it from `area`, since for a thin frame your own subtraction would cancel. A point's coordinate is off by at most 3e-16 of itself plus 2e-15 of its disk's radius, so a very short arc can seem to have no length. Corners can be a whole unit out once a radius passes 5e14.
+The numbers that come back are floats. Each depth's covered or short area, a plot's area, each loss and each loop's area is within a billionth of its own size, even for a speck between huge disks, and is usually far closer. The area at a depth is that of its loops less its holes, but take it from `area`, since for a thin frame your own subtraction would cancel. A point's coordinate is off by at most 3e-16 of itself plus 2e-15 of its disk's radius, so a very short arc can seem to have no length. Corners can be a whole unit out once a radius passes 5e14. That goes for a straight piece's end on a rim too, but a plot's own corners, and points where two sides cross, are off by at most 3e-16 of themselves.
 
 Time and memory grow with the number of disks and of overlapping pairs. `cover` takes about 2 s for 200,000 scattered disks with 1.6 million arcs, and 0.4 s for a heap of 1,000 with 1.1 million (test/large.stet). Three things cost more than that suggests:
 - A small disk is also compared with each larger one that it's near, within about eleven of that one's radii. So 200,000 small disks just outside 5,000 nested ones take 11 s, and 0.5 s if they're far away.
 - Ground that's very thin or long for its disks' size is measured in big integers, at about 10 µs an arc. A grid of 200,000 disks that only just closes its gaps takes 10 s, and a chain of 3 million takes a minute, where 1 million take 2 s.
 - `cover` traces every depth, and each copy of a disk adds one. So 100,000 disks on 961 crowded centers take 30 s and 2.7 GB, where one on each center takes 0.5 s.
+
+A fence of 10,000 corners with 1,000 small cut-outs takes 0.1 s to make a plot of, and 2 s to cover with 100,000 scattered disks (test/large_plot.stet). Each place where a rim crosses a side counts like an overlapping pair. Two more things cost time:
+- A side is compared with each other side whose upright bounding box it passes through. So a fence of 5,000 slanting teeth that each run right across the plot takes 10 s.
+- Every side of the plot is traced at every depth. So that first plot takes 7 s under 1,000 nested disks.
 
 ## What's proved
 - `relation_to` gives the textbook answer for any two disks, with no rounding or overflow. Disks that share a point with integer coordinates are never called apart, and a disk that's called inside another has no such point outside it.
@@ -56,16 +101,20 @@ Time and memory grow with the number of disks and of overlapping pairs. `cover` 
 - The exact form of a point where two circles cross or touch lies on both, and a crossing is on the correct side of the line between their centers.
 - The exact comparisons are right. A number with a square root in it gets its true sign, and two such numbers, or two exact points of a rim, get their true order. Claims have no square roots, so this is stated through fractions: a comparison agrees with every fraction that lies between its numbers, and numbers with equal terms compare as equal. Choosing which calls are close enough to need this, sorting by it, and the exact test of which way a loop turns are only tested.
 - The area that's returned is never negative, and never grows as the depth rises. Where rounding would put two depths the wrong way around, the shallower gets the deeper one's area, which raises it by at most three billionths.
-- `cover` refuses a list exactly when two of its labels are the same. Which label it names is only tested.
+- On a plot, covered area never grows and short area never shrinks as the depth rises, and both stay between 0 and the plot's area. Beyond the deepest depth, all of the plot is short.
+- Which side of a line a corner is on, and whether a line misses a disk, touches it or cuts it, are worked out with no rounding or overflow. A line that has a point with rational coordinates in a disk is never said to miss it, and two sides that share such a point are always said to meet. The exact form of a point where a rim meets a line lies on both. Finding which sides and disks to compare, whether that point is between the side's ends, and which polygons are refused, are only tested.
+- `cover` and `cover_plot` refuse a list exactly when two of its labels are the same. Which label they name is only tested.
 
 These cover the calls that return, and rely on the claims of Stet's big integers. That no call panics is only tested.
 
 ## What's checked on every call
 A call panics if one of these fails.
-- Every loop closes: each arc starts at exactly the point where the one before it ends.
+- Every loop closes: each arc or straight piece starts at exactly the point where the one before it ends.
 - Each depth's measured area is positive, and no deeper one's is more than three billionths above it. The proof that area never grows rests on this check, and doesn't show that the measurements are right.
+- On a plot, the same goes for short ground where there's any, with the depths the other way around. And at every depth, the measured covered and short areas add up to the plot's, to within three billionths of it.
 
 ## What's only tested
 - Areas and losses. Small, crowded layouts are compared with a model that integrates strip by strip (tests/model.tests). That includes a disk inside another adding nothing to the union, while it counts at depth 2. Layouts of up to eight disks of any size are compared, to a billionth, with a model in 640-bit arithmetic (tests/fine_model.tests). One large grid is compared with answers that were worked out by hand, and other large layouts are only checked by totals that have to balance.
 - Which loops there are. Small layouts have their pieces of ground counted by the first model. At any size, the order of the crossings on each rim, each turn from one rim to another, and each arc's ends and sweep are compared with 640-bit arithmetic.
-- The error bounds that decide when floats are trusted: on an angle, on an area in floats, and on an area in big integers. Each is compared with the true error, on disks that are huge, nearly coincide or cross at tiny angles.
+- Plots. Small, crowded ones have their areas, losses and pieces of ground compared with the strip model, and each loop is checked against the ground on either side of it. They're also turned and enlarged up to 2^58 times, which has to keep their loops. Plots of any size with a few disks are compared, to a billionth, with strips in 640-bit arithmetic (tests/fine_strips.tests), and each of their turns with the true one. One large plot is compared with answers that were worked out by hand, and others by totals that have to balance. Refusals are compared with a plain check of every pair of sides.
+- The error bounds that decide when floats are trusted: on an angle, on a position along a side, on an area in floats, and on an area in big integers. Each is compared with the true error, on disks that are huge, nearly coincide or cross at tiny angles.
