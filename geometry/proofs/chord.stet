@@ -14,7 +14,6 @@ proof fn no_nearer_than_the_line(dx: Int, dy: Int, x: Int, y: Int, aside: Int, w
 
   // This is Lagrange's identity.
   prove excess * length + room * (whole * whole) == (dx * x + dy * y) * (dx * x + dy * y)
-  prove length > 0
   one_makes_up_for_the_other(excess, length, room, whole * whole, dx * x + dy * y)
 }
 

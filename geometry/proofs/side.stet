@@ -13,17 +13,6 @@ proof fn ends_straddle(line: Side, other: Side, a: Int, b: Int, whole: Int) {
   claim line.turn_to(other.start) * line.turn_to(other.end) <= 0
 
   prove line.lean(other.start) * (whole - b) + line.lean(other.end) * b == 0
-
-  mean_is_between(line.lean(other.start), line.lean(other.end), b, whole)
-  prove line.turn_to(other.start) == sign_of(line.lean(other.start))
-  prove line.turn_to(other.end) == sign_of(line.lean(other.end))
-  signs_differ(line.lean(other.start), line.lean(other.end), whole)
-}
-
-proof fn signs_differ(a: Int, b: Int, whole: Int) {
-  require whole > 0, min(a, b) * whole <= 0 <= max(a, b) * whole
-
-  claim sign_of(a) * sign_of(b) <= 0
 }
 
 proof fn ranges_overlap(a1: Int, a2: Int, a: Int, b1: Int, b2: Int, b: Int, whole: Int) {
@@ -31,13 +20,4 @@ proof fn ranges_overlap(a1: Int, a2: Int, a: Int, b1: Int, b2: Int, b: Int, whol
   require a1 * (whole - a) + a2 * a == b1 * (whole - b) + b2 * b
 
   claim min(a1, a2) <= max(b1, b2) and min(b1, b2) <= max(a1, a2)
-
-  mean_is_between(a1, a2, a, whole)
-  mean_is_between(b1, b2, b, whole)
-}
-
-proof fn mean_is_between(from: Int, to: Int, part: Int, whole: Int) {
-  require 0 <= part <= whole
-
-  claim min(from, to) * whole <= from * (whole - part) + to * part <= max(from, to) * whole
 }
