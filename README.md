@@ -101,7 +101,7 @@ A fence of 10,000 corners with 1,000 small cut-outs takes 0.1 s to make a plot o
 - The exact form of a point where two circles cross or touch lies on both, and a crossing is on the correct side of the line between their centers.
 - The exact comparisons are right. A number with a square root in it gets its true sign, and two such numbers, or two exact points of a rim, get their true order. Claims have no square roots, so this is stated through fractions: a comparison agrees with every fraction that lies between its numbers, and numbers with equal terms compare as equal. Choosing which calls are close enough to need this, sorting by it, and the exact test of which way a loop turns are only tested.
 - The area that's returned is never negative, and never grows as the depth rises. Where rounding would put two depths the wrong way around, the shallower gets the deeper one's area, which raises it by at most three billionths.
-- On a plot, covered area never grows and short area never shrinks as the depth rises, and both stay between 0 and the plot's area. Beyond the deepest depth, all of the plot is short.
+- On a plot, covered area never grows and short area never shrinks as the depth rises, and both stay between 0 and the plot's area, at which they're capped. This rests on the checks below. Beyond the deepest depth, all of the plot is short.
 - Which side of a line a corner is on, and whether a line misses a disk, touches it or cuts it, are worked out with no rounding or overflow. A line that has a point with rational coordinates in a disk is never said to miss it, and two sides that share such a point are always said to meet. The exact form of a point where a rim meets a line lies on both. Finding which sides and disks to compare, whether that point is between the side's ends, and which polygons are refused, are only tested.
 - `cover` and `cover_plot` refuse a list exactly when two of its labels are the same. Which label they name is only tested.
 
