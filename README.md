@@ -92,7 +92,7 @@ Time and memory grow with the number of disks and of overlapping pairs. `cover` 
 - `cover` traces every depth, and each copy of a disk adds one. So 100,000 disks on 961 crowded centers take 30 s and 2.7 GB, where one on each center takes 0.5 s.
 
 A fence of 10,000 corners with 1,000 small cut-outs takes 0.1 s to make a plot of, and 2 s to cover with 100,000 scattered disks (test/large_plot.stet). Each place where a rim crosses a side counts like an overlapping pair. Two more things cost time:
-- A side is compared with each other side whose upright bounding box it passes through. So a fence of 5,000 slanting teeth that each run right across the plot takes 10 s.
+- A side is compared with each other side whose upright bounding box it passes through. So a fence of 5,000 slanting teeth that each run right across the plot takes 10 s (slow/combs.stet).
 - Every side of the plot is traced at every depth. So that first plot takes 7 s under 1,000 nested disks.
 
 ## What's proved

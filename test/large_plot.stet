@@ -5,13 +5,13 @@ import math { pi, sum_of, tau }
 import random
 
 // The fences here reach this far from the origin, in some unit.
-const reach = 500_000
+pub const reach = 500_000
 
 fn box(left: Int, bottom: Int, right: Int, top: Int) -> Polygon {
   [(left, bottom), (right, bottom), (right, top), (left, top)]
 }
 
-fn scattered(count: Size, largest: Int, unit: Int = 1) -> List<Disk> {
+pub fn scattered(count: Size, largest: Int, unit: Int = 1) -> List<Disk> {
   var rng = random.new(1)
   List.filled_by(count, at => Disk {
     label: "{at}",
@@ -21,7 +21,7 @@ fn scattered(count: Size, largest: Int, unit: Int = 1) -> List<Disk> {
   })
 }
 
-fn sheds(unit: Int = 1) -> List<Polygon> {
+pub fn sheds(unit: Int = 1) -> List<Polygon> {
   scattered(1_000, 5_000, unit).map(shed => {
     (x, y, size) = (shed.y, shed.x, shed.radius)
     [(x, y), (x + 2 * size, y + size), (x + size, y + 3 * size), (x - size, y + 2 * size)]
@@ -40,16 +40,7 @@ fn surveyed(roughness: F64, unit: Int = 1) -> Polygon {
   })
 }
 
-// A fence of 5,000 teeth that each run right across it, leaning by `lean`.
-fn comb(lean: Int) -> Polygon {
-  teeth = List.filled_by(9_999, at => {
-    if at % 2 == 0 { (at * 100 - reach + lean, reach) } else { (at * 100 - reach, -reach) }
-  })
-
-  teeth + [(reach, -reach - 1), (-reach, -reach - 1)]
-}
-
-fn check(name: Str, all: [Disk], fence: Polygon, cut_outs: [Polygon]) {
+pub fn check(name: Str, all: [Disk], fence: Polygon, cut_outs: [Polygon]) {
   start = Clock.monotonic()
   plot = Plot(fence, cut_outs)
   plotted = Clock.monotonic()
@@ -134,7 +125,5 @@ fn main() {
   check("surveyed", scattered(100_000, 3_500), surveyed(0.02), sheds())
   check("huge", scattered(100_000, 3_500, 1 << 42), surveyed(0.02, 1 << 42), sheds(1 << 42))
   check("spiky", scattered(100_000, 100), surveyed(0.9), sheds())
-  check("comb", scattered(100_000, 100), comb(0), sheds())
-  check("leaning comb", scattered(100_000, 100), comb(reach), sheds())
   check("heaped", scattered(300, 2 * reach), surveyed(0.02), sheds())
 }
