@@ -12,12 +12,14 @@ None.
 6. As the required depth rises, covered area never grows and short area never shrinks.
 7. A disk wholly inside another adds nothing to the union, but still counts toward deeper coverage.
 8. A disk's loss is what the area would shrink by if that disk alone were removed.
+9. Raising the minimum area of a short outline never brings a patch back.
+10. Programs that give no minimum build unchanged, and get the same answers as fast, as they did before there was one.
 
 ## Other rules
 - A loss is offered at every depth, which is 1 (the union) unless another is given.
 - Disks that only touch are separate shapes. Tangent disks get a loop each, and the gap in a ring of disks that only touch isn't a hole. A ring of overlapping disks keeps its hole if one of its links only touches, and loses it if two do.
 - A loop's corners have the accuracy that README.md states, and needn't be as accurate as its area. A triangle of area 150 between disks of radius 2^60 may have all three corners at (0, 0).
-- An outline is a flat list. A hole doesn't say which piece of ground it's in.
+- An outline is a flat list. A hole doesn't say which piece of ground it's in, even with a minimum.
 - Every depth may be worked out at once, even for a caller who only wants the union.
 - A disk with radius 0 is accepted. It covers nothing, has no arcs, and its loss is 0. To `relation_to` it's a point, which is `tangent_outside` a disk whose rim it lies on.
 - Beyond the deepest depth, the area and every loss are 0, and the outline is empty. All of a plot is short there.
@@ -28,3 +30,9 @@ None.
 - A plot is the ground inside its fence and outside every cut-out. Cut-outs may touch or overlap each other, run along the fence or reach over it, and may split the plot or leave none. They don't block spray, and a disk's center may lie anywhere.
 - A polygon may run in either direction, and may have a corner partway along a straight side. A corner that's repeated at once, or a last one that repeats the first, counts once.
 - A polygon is refused if it has fewer than three different corners, or if its sides cross, overlap or touch anywhere but where one ends and the next begins. The refusal names the fence if that's faulty, and otherwise the first faulty cut-out, even one that lies off the plot.
+- A patch is one connected piece of short ground. Its area is that of the loop around it, less its holes. A patch that lies in another's hole counts by itself, and neither adds to the other's area nor goes with it.
+- With a minimum, the short outline leaves out each patch whose area is less, along with its holes. The other loops come back as they do without one, in the same order. A hole is never left out for being small.
+- A patch whose measured area equals the minimum stays, with no allowance for rounding. For a patch with no holes that's exactly its loop's `area`, which can differ in its last digits from the true area, or from the short area when it's the only patch.
+- A minimum that isn't above 0, or is NaN, leaves nothing out. An infinite one leaves everything out.
+- The area that's left out is exactly 0 if no patch is, and exactly the short area if they all are. It's never more than that.
+- The demo's report counts all the dry ground on its "Dry" line, and then lists only the patches of 0.5 m² or more.
