@@ -124,6 +124,19 @@ pub fn Surd.times(self, factor: Integer) -> Surd {
   Surd { ..self, whole: @whole.mul(factor), coefficient: @coefficient.mul(factor) }
 }
 
+pub fn Surd.squared(self) -> Surd {
+  Surd {
+    whole: @whole.mul(@whole).add(@root_squared()),
+    coefficient: @whole.mul(@coefficient).mul_int(2),
+    radicand: @radicand,
+  }
+}
+
+pub fn Surd.floor(self) -> Integer {
+  near = @scaled(0)
+  if @plus(near.neg()).sign() < 0 { near.sub(Integer.from_int(1)) } else { near }
+}
+
 // Returns the number times 2^bits, to within 1.
 pub fn Surd.scaled(self, bits: Size) -> Integer {
   root = @root_squared().magnitude.shl(2 * bits).sqrt().to_integer()

@@ -33,3 +33,11 @@ test "a difference too small for a float is seen" {
   expect surd(10_812_186_007, -7_645_370_045, 2).sign() == -1
   expect surd(0, 1, 1 << 62).compare(surd(0, 1, (1 << 62) + 1)) == -1
 }
+
+test "small surds are squared and rounded down as their floats are" {
+  (whole, coefficient, radicand) = (each(-3..=3), each(-2..=2), each(0, 1, 2, 4, 8))
+  number = surd(whole, coefficient, u64(radicand))
+  value = F64(whole) + F64(coefficient) * F64(radicand).sqrt()
+  expect number.floor().to_float() == value.floor()
+  expect number.squared().floor().to_float() == (value * value + 1e-9).floor()
+}
