@@ -1,0 +1,115 @@
+// Says exactly whether a loop of short ground goes around a spot, by counting how often it crosses
+// the ray from the spot to the right. The ray is taken to pass just above anything that it's level
+// with.
+
+import math { pi }
+import ./arrangement { Arrangement, Edge }
+import ./circle { Circle }
+import ./cycles { Cycle }
+import ./side { Bounds, Corner, Side }
+import ./spot { Spot }
+
+pub type Enclosure { stretches: List<Stretch>, whole: Run }
+
+// A part of the loop that ends where the next one starts. An arc runs clockwise, and stays in one
+// quarter of its circle. So any stretch is within the bounds of its ends, and a ray crosses it once
+// at most.
+data Stretch { start: Spot, path: Path }
+type Path = arc(Circle) | straight(Side)
+
+// The stretches from..to, and the bounds of every cell that they pass through.
+data Run { from: Int, to: Int, bounds: Bounds, contents: Contents }
+type Contents = single | halves(Run, Run)
+
+// The cycle has to go around a patch of short ground, and not around a hole.
+pub fn Enclosure.new(arrangement: Arrangement, cycle: Cycle) -> Enclosure {
+  starts = cycle.map(edge => Spot.at_vertex(arrangement, arrangement.edges[edge].from))
+  var stretches = List<Stretch>()
+  for at, start in starts {
+    edge = arrangement.edges[cycle[at]]
+    match edge.course {
+      :straight(border) =>
+        stretches.push(Stretch { start, path: :straight(arrangement.borders[border].side) })
+      :clockwise(rim) => {
+        circle = arrangement.rims[rim].circle
+        stretches.push(Stretch { start, path: :arc(circle) })
+        for corner in extremes_passed(circle, edge, start, starts[(at + 1) % starts.size]) {
+          stretches.push(Stretch { start: Spot.at_corner(corner), path: :arc(circle) })
+        }
+      }
+      :counterclockwise(_) => panic("short ground is outside the disks that bound it")
+    }
+  }
+
+  Enclosure { whole: run_of(stretches, 0, stretches.size), stretches }
+}
+
+// Which way each quarter of a circle starts from its center, going counterclockwise.
+const axes = [(1, 0), (0, 1), (-1, 0), (0, -1)]
+
+// Returns the points at which a clockwise edge goes from one quarter of its circle to another.
+fn extremes_passed(circle: Circle, edge: Edge, start: Spot, end: Spot) -> List<Corner> {
+  (first, last) = (quarter_of(circle, start), quarter_of(circle, end))
+
+  // An edge with both ends in one quarter sweeps less than a quarter turn, or more than three.
+  is_long = edge.start_angle - edge.end_angle > pi
+  count = if first == last and is_long { 4 } else { (first - last).floor_mod(4) }
+  List.filled_by(count, passed => {
+    (x, y) = axes[(first - passed).floor_mod(4)]
+    Corner { x: circle.x + x * circle.radius, y: circle.y + y * circle.radius }
+  })
+}
+
+fn quarter_of(circle: Circle, spot: Spot) -> Int {
+  center = Spot.at_corner(circle.center())
+  (x, y) = (spot.compare_x(center), spot.compare_y(center))
+  if x > 0 and y >= 0 { 0 } else if y > 0 { 1 } else if x < 0 { 2 } else { 3 }
+}
+
+fn run_of(stretches: [Stretch], from: Int, to: Int) -> Run {
+  require 0 <= from < to <= stretches.size
+  decreases to - from
+
+  if to - from == 1 {
+    ends = Side {
+      start: stretches[from].start.cell,
+      end: stretches[to % stretches.size].start.cell,
+    }
+
+    return Run { from, to, bounds: ends.bounds(), contents: :single }
+  }
+
+  middle = (from + to) / 2
+  (first, second) = (run_of(stretches, from, middle), run_of(stretches, middle, to))
+  Run { from, to, bounds: first.bounds.union(second.bounds), contents: :halves(first, second) }
+}
+
+// Returns bounds that hold the cell of every spot on the loop or inside it.
+pub fn Enclosure.bounds(self) -> Bounds { @whole.bounds }
+
+// The spot mustn't be on the loop.
+pub fn Enclosure.holds(self, spot: Spot) -> Bool { @crosses(@whole, spot) }
+
+// Says whether a run crosses the ray an odd number of times. If all of the run is to the spot's
+// right, that depends only on its ends.
+fn Enclosure.crosses(self, run: Run, spot: Spot) -> Bool {
+  (low, high, cell) = (run.bounds.low, run.bounds.high, spot.cell)
+  if cell.y < low.y or cell.y > high.y or cell.x > high.x { return false }
+  if cell.x >= low.x and run.contents is :halves(first, second) {
+    return @crosses(first, spot) != @crosses(second, spot)
+  }
+
+  starts_above = @stretches[run.from].start.compare_y(spot) > 0
+  ends_above = @stretches[run.to % @stretches.size].start.compare_y(spot) > 0
+  if starts_above == ends_above { return false }
+  cell.x < low.x or @stretches[run.from].passes_right_of(spot, ends_above)
+}
+
+// The stretch has to have one end above the ray, and one below it.
+fn Stretch.passes_right_of(self, spot: Spot, is_rising: Bool) -> Bool {
+  match @path {
+    :straight(side) => spot.is_left_of(side) == is_rising
+    // Going clockwise, it's a circle's left half that rises.
+    :arc(circle) => if spot.is_inside(circle) { not is_rising } else { spot.cell.x < circle.x }
+  }
+}

@@ -1,0 +1,80 @@
+import big { Integer }
+import ./area
+import ./cycles { Tracer, short_edges_by_depth }
+import ./fine
+import ./places { seen_from }
+import ./plots { Polygon, awkward_yard, box, land_of, yard }
+import ./samples { circles, crowd }
+
+const origin = Corner { x: 0, y: 0 }
+
+fn offset(from: fine.Point, to: fine.Point) -> fine.Point {
+  fine.Point { x: to.x.sub(from.x), y: to.y.sub(from.y) }
+}
+
+fn place_of(corner: Corner) -> fine.Point {
+  fine.Point { x: fine.of(corner.x), y: fine.of(corner.y) }
+}
+
+// Returns the angle that a watcher turns through to follow an edge. From inside a disk, that's
+// always clockwise. From anywhere else, it's less than half a turn.
+fn turn_along(arrangement: Arrangement, edge: Edge, watcher: fine.Point) -> Integer {
+  ends = [edge.from, edge.to].map(vertex => offset(watcher, seen_from(arrangement, origin, vertex)))
+  turn = ends[1].angle().sub(ends[0].angle())
+  if edge.course is :clockwise(rim) {
+    circle = arrangement.rims[rim].circle
+    radial = offset(place_of(circle.center()), watcher)
+    room = fine.of(circle.radius).pow(2).sub(radial.x.pow(2)).sub(radial.y.pow(2)).shr(fine.places)
+    if not room.negative and not fine.is_noise(room) {
+      return if turn.negative { turn } else { turn.sub(fine.tau) }
+    }
+  }
+
+  if turn.abs().compare(fine.pi) < 0 { turn } else { turn.sub(fine.tau.mul_int(turn.sign())) }
+}
+
+// Tries the loop around each short patch on each vertex of the land that isn't on it.
+fn expect_true_enclosures(all: [Circle], polygons: [Polygon]) {
+  arrangement = Arrangement(all, land_of(polygons))
+  on_land = arrangement.edges.filter(edge => edge.course is not :counterclockwise(_))
+  vertices = Set.of(on_land.map(edge => edge.from))
+    .filter(vertex => arrangement.vertices[vertex].place is not :lone(_))
+  var tracer = Tracer(arrangement)
+  for layer in short_edges_by_depth(arrangement, all.size + 1) {
+    for cycle in tracer.trace(arrangement, layer) {
+      if area.enclosed(arrangement, cycle).area < 0.0 { continue }
+      enclosure = Enclosure(arrangement, cycle)
+      edges = cycle.map(edge => arrangement.edges[edge])
+      for vertex in vertices {
+        if edges.any(edge => edge.from == vertex) { continue }
+        watcher = seen_from(arrangement, origin, vertex)
+        var turned = fine.of(0)
+        for edge in edges { turned = turned.add(turn_along(arrangement, edge, watcher)) }
+        is_held = enclosure.holds(Spot.at_vertex(arrangement, vertex))
+        expect fine.is_noise(if is_held { turned.sub(fine.tau) } else { turned })
+      }
+    }
+  }
+}
+
+test "a loop holds just the spots that it winds around" (seed: u64) {
+  set_time_limit(120s)
+  expect_true_enclosures(crowd(seed).first_items(3), yard(seed).first_items(2))
+}
+
+test "that holds for calls that are too close for floats" (seed: u64) {
+  set_time_limit(120s)
+  (all, polygons) = awkward_yard(seed)
+  expect_true_enclosures(all, polygons)
+}
+
+test "that holds for an arc that goes nearly all the way around" {
+  // A thin drive joins the large disk to the fence, and has spots inside it and all around it.
+  (x, y) = (each(-1, 1), each(-1, 1))
+  around = [(0, 0), (-9, 9), (9, 9), (9, -9), (-9, -9), (0, 12), (12, 0), (0, -12), (-12, 0)]
+  expect_true_enclosures(
+    circles([(0, 0, 10)]),
+    [box(-20, -20, 20, 20), [(2 * x, 4 * y), (10 * x, 30 * y), (11 * x, 30 * y)]]
+      + around.map(((left, bottom)) => [(left, bottom), (left + 1, bottom), (left, bottom + 1)]),
+  )
+}
