@@ -13,6 +13,15 @@ pub fn box(left: Int, bottom: Int, right: Int, top: Int) -> Polygon {
   [(left, bottom), (right, bottom), (right, top), (left, top)]
 }
 
+// Returns two cut-outs that together go all the way around a box, and are one unit thick.
+pub fn moat(left: Int, bottom: Int, right: Int, top: Int) -> List<Polygon> {
+  (west, south, east, north) = (left - 1, bottom - 1, right + 1, top + 1)
+  [
+    [(west, south), (east, south), (east, north), (right, top), (right, bottom), (left, bottom)],
+    [(east, north), (west, north), (west, south), (left, bottom), (left, top), (right, top)],
+  ]
+}
+
 // In a list of polygons, the first is the fence.
 pub fn land_of(polygons: [Polygon]) -> Land {
   all = polygons.map(polygon => sides_of(corners(polygon)) else panic("it's sound"))

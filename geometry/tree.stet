@@ -54,18 +54,25 @@ fn middle_of(bounds: Bounds) -> Bounds {
 
 // Returns each shape whose bounds overlap `within` and reach the side's line.
 pub fn Tree.along(self, side: Side, within: Bounds) -> List<Int> {
+  @search(bounds => bounds.overlaps(within) and reaches_line(bounds, side))
+}
+
+// Returns each shape whose bounds overlap these.
+pub fn Tree.within(self, wanted: Bounds) -> List<Int> { @search(bounds => bounds.overlaps(wanted)) }
+
+fn Tree.search(self, is_reached: fn(Bounds) -> Bool) -> List<Int> {
   var found = List<Int>()
-  if @root is some(root) { root.search(side, within, edit found) }
+  if @root is some(root) { root.search(is_reached, edit found) }
   found
 }
 
-fn Branch.search(self, side: Side, within: Bounds, edit found: List<Int>) {
-  if not (@bounds.overlaps(within) and reaches_line(@bounds, side)) { return }
+fn Branch.search(self, is_reached: fn(Bounds) -> Bool, edit found: List<Int>) {
+  if not is_reached(@bounds) { return }
   match @contents {
     :shape(index) => found.push(index)
     :halves(first, second) => {
-      first.search(side, within, edit found)
-      second.search(side, within, edit found)
+      first.search(is_reached, edit found)
+      second.search(is_reached, edit found)
     }
   }
 }

@@ -7,7 +7,9 @@ fn is_hit(bounds: Bounds, side: Side) -> Bool {
     or [0, 1, 2, 3].any(at => side.meets(Side { start: corners[at], end: corners[(at + 1) % 4] }))
 }
 
-test "a side finds just the rectangles that it shares a point with, once each" (seed: u64) {
+test "a side or a rectangle finds just the rectangles that it shares a point with, once each" (
+  seed: u64,
+) {
   var rng = random.new(seed)
   unit = each(1, 1 << 60)
   corners = List.filled_by(2 * rng.below(30), _ => {
@@ -20,5 +22,7 @@ test "a side finds just the rectangles that it shares a point with, once each" (
   for side in sides {
     expect tree.along(side, side.bounds()).sorted()
       == indexes.filter(index => is_hit(sides[index].bounds(), side))
+    expect tree.within(side.bounds()).sorted()
+      == indexes.filter(index => sides[index].bounds().overlaps(side.bounds()))
   }
 }
