@@ -2,13 +2,14 @@
 
 pub module
 
-part outline, plot
+part outline, patches, plot
 
 import math { sum_of, tau }
 import ./geometry/area { Measure }
 import ./geometry/arrangement { Arrangement, Edge }
 import ./geometry/circle { Circle }
 import ./geometry/cycles { Cycle, Tracer }
+import ./geometry/holes
 import ./geometry/land { Land }
 import ./geometry/loss
 import ./geometry/polygon
@@ -59,6 +60,8 @@ pub type Coverage {
 
 // The area is negative for a hole.
 data Boundary { cycle: Cycle, measure: Measure }
+
+fn Boundary.is_hole(self) -> Bool { @measure.area < 0.0 }
 
 spec fn never_grows(areas: [F64]) -> Bool {
   every deep in 0..areas.size {

@@ -26,7 +26,7 @@ pub fn Coverage.outline(self, depth: Depth = 1) -> List<Loop> {
   @boundaries[depth - 1].map(boundary => Loop {
     arcs: @arcs_of(boundary.cycle),
     area: boundary.measure.area.abs(),
-    is_hole: boundary.measure.area < 0.0,
+    is_hole: boundary.is_hole(),
   })
 }
 
@@ -123,16 +123,21 @@ pub fn PlotCoverage.outline(self, depth: Depth = 1) -> List<PlotLoop> {
 }
 
 // Returns the loops around the plot's ground that's covered by fewer than `depth` disks, and around
-// its holes. Their arcs run clockwise.
-pub fn PlotCoverage.short_outline(self, depth: Depth = 1) -> List<PlotLoop> {
-  @covered.plot_loops(@short_boundaries[min(depth - 1, @max_depth())])
+// its holes. Their arcs run clockwise. A patch whose area is less than `minimum` is left out, along
+// with its holes.
+pub fn PlotCoverage.short_outline(self, depth: Depth = 1, minimum: F64 = 0.0) -> List<PlotLoop> {
+  boundaries = @short_boundaries[min(depth - 1, @max_depth())]
+  if not minimum > 0.0 { return @covered.plot_loops(boundaries) }
+  areas = patch_areas(@covered.arrangement, boundaries)
+  kept = List.filled_by(boundaries.size, at => at).filter(at => not areas[at] < minimum)
+  @covered.plot_loops(kept.map(at => boundaries[at]))
 }
 
 fn Coverage.plot_loops(self, boundaries: [Boundary]) -> List<PlotLoop> {
   boundaries.map(boundary => PlotLoop {
     pieces: @pieces_of(boundary.cycle),
     area: boundary.measure.area.abs(),
-    is_hole: boundary.measure.area < 0.0,
+    is_hole: boundary.is_hole(),
   })
 }
 

@@ -57,6 +57,38 @@ pub fn yard(seed: u64) -> List<Polygon> {
   polygons
 }
 
+// Returns a plot whose patches often have holes, and lie in each other's. It has moats, rings of
+// disks, and stray disks and cut-outs, which often touch.
+pub fn garden(seed: u64) -> (List<Circle>, List<Polygon>) {
+  var rng = random.new(seed ^ 4)
+  var all = List<Circle>(), polygons: List<Polygon> = [box(-12, -12, 12, 12)]
+  for reach in [2, 5, 9] {
+    (x, y) = (rng.below(2), rng.below(2))
+    match rng.below(4) {
+      0 | 1 => polygons.append(moat(x - reach, y - reach, x + reach, y + reach))
+      2 if reach < 9 => {
+        radius = reach * 3 / 4 + 1
+        for (dx, dy) in [(reach, 0), (0, reach), (-reach, 0), (0, -reach)] {
+          all.push(Circle { x: x + dx, y: y + dy, radius })
+        }
+      }
+      else => {}
+    }
+  }
+
+  for _ in 0..rng.below(6) {
+    spread = 1 + rng.below(11)
+    (x, y) = (rng.below(2 * spread) - spread, rng.below(2 * spread) - spread)
+    if rng.below(3) == 0 {
+      polygons.push([(x, y), (x + 1 + rng.below(2), y), (x + rng.below(3), y + 1 + rng.below(2))])
+    } else {
+      all.grow_by(1 + rng.below(2), Circle { x, y, radius: 1 + rng.below(3) })
+    }
+  }
+
+  (all, polygons)
+}
+
 // Returns a few circles that floats do badly on, and polygons whose corners are on their rims, on
 // their tangents or a unit away from those, or else close to where the rims crowd together.
 pub fn awkward_yard(seed: u64) -> (List<Circle>, List<Polygon>) {

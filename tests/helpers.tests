@@ -21,6 +21,25 @@ pub fn cover_plot(triples: [(Int, Int, Int)], polygons: [Polygon]) -> PlotCovera
   disks.cover_plot(labeled(circles(triples)), plot_of(polygons))
 }
 
+// Multiplying by 3 + 4i turns the plane and makes it five times as large.
+pub fn moved(x: Int, y: Int, unit: Int) -> (Int, Int) {
+  ((3 * x - 4 * y) * unit + 987_654_321_987, (4 * x + 3 * y) * unit - (1 << 60))
+}
+
+pub fn cover_moved(all: [Circle], polygons: [Polygon], unit: Int) -> PlotCoverage {
+  disks.cover_plot(
+    labeled(all.map(circle => {
+      (x, y) = moved(circle.x, circle.y, unit)
+      Circle { x, y, radius: 5 * circle.radius * unit }
+    })),
+    plot_of(polygons.map(polygon => polygon.map(((x, y)) => moved(x, y, unit)))),
+  )
+}
+
+pub fn signed_area(ring: PlotLoop) -> F64 {
+  if ring.is_hole { -ring.area } else { ring.area }
+}
+
 // Describes each loop by its arcs' labels and a / for each straight piece. There's a - before a
 // clockwise arc, and a ! before a hole.
 pub fn shapes(loops: [PlotLoop]) -> List<Text> {

@@ -168,19 +168,27 @@ pub fn area(all: [Cell], depth: Int) -> F64 {
   total
 }
 
-// Counts the separate pieces of ground at a depth. Pieces that share only a point are separate.
+// Counts the separate pieces of ground at a depth.
 pub fn piece_count(all: [Cell], depth: Int) -> Int {
-  var unreached = all.filter(cell => cell.disks.size >= depth), count = 0
+  piece_areas(all.filter(cell => cell.disks.size >= depth)).size
+}
+
+// Returns the area of each separate piece of some ground. Pieces that share only a point are
+// separate.
+pub fn piece_areas(all: [Cell]) -> List<F64> {
+  var unreached = copy all, areas = List<F64>()
   while unreached.pop() is some(first) {
-    count += 1
-    var frontier: List<Cell> = [first]
+    var frontier: List<Cell> = [first], total = 0.0
     while frontier.pop() is some(cell) {
+      total += cell.area()
       frontier.append(unreached.filter(other => adjoins(cell, other) or adjoins(other, cell)))
       unreached.retain(other => not (adjoins(cell, other) or adjoins(other, cell)))
     }
+
+    areas.push(total)
   }
 
-  count
+  areas
 }
 
 // Says whether b lies on top of a, or shares more than a point of a's right side.

@@ -5,7 +5,7 @@ import math { sum_of, tau }
 import ../geometry/circle { Circle }
 import ../geometry/plots { Polygon, box, is_in_plot, yard }
 import ../geometry/samples { circles, crowd, rosette }
-import ./helpers { is_close, labeled, plot_of, shapes }
+import ./helpers { cover_moved, is_close, labeled, moved, plot_of, shapes, signed_area }
 import ./model
 
 // Returns a point partway along a piece, or a little to its left.
@@ -31,10 +31,6 @@ fn area_under(piece: Piece) -> F64 {
   :arc(arc, direction) = piece else return (start.x * end.y - start.y * end.x) / 2.0
   shift = F64(arc.disk.x) * (end.y - start.y) - F64(arc.disk.y) * (end.x - start.x)
   (F64(arc.disk.radius * arc.disk.radius) * direction.sign * arc.sweep + shift) / 2.0
-}
-
-fn signed_area(ring: PlotLoop) -> F64 {
-  if ring.is_hole { -ring.area } else { ring.area }
 }
 
 fn could_be_one(piece: Piece, next: Piece) -> Bool {
@@ -126,11 +122,6 @@ test "that holds where a rim's crossing is a thousandth away from a point of tan
   expect_true_outlines(all, [box(-4, -2, 6, 6)])
 }
 
-// Multiplying by 3 + 4i turns the plane and makes it five times as large.
-fn moved(x: Int, y: Int, unit: Int) -> (Int, Int) {
-  ((3 * x - 4 * y) * unit + 987_654_321_987, (4 * x + 3 * y) * unit - (1 << 60))
-}
-
 // A whole circle has no corner.
 fn corners_of(loops: [PlotLoop]) -> List<Point> {
   loops
@@ -142,14 +133,7 @@ test "turning, enlarging and moving a plot changes only the scale" (seed: u64) {
   unit = each(1_000_003, (1 << 56) + 1)
   (all, polygons) = (crowd(seed), yard(seed))
   small = disks.cover_plot(labeled(all), plot_of(polygons))
-  large = disks.cover_plot(
-    labeled(all.map(circle => {
-      (x, y) = moved(circle.x, circle.y, unit)
-      Circle { x, y, radius: 5 * circle.radius * unit }
-    })),
-    plot_of(polygons.map(polygon => polygon.map(((x, y)) => moved(x, y, unit)))),
-  )
-
+  large = cover_moved(all, polygons, unit)
   scale = 25.0 * F64(unit) * F64(unit)
   for depth in 1..=all.size + 1 {
     expect shapes(large.outline(depth)) == shapes(small.outline(depth))

@@ -1,0 +1,88 @@
+// The cases that were given with the request for a minimum area, and others with known answers.
+
+import disks { PlotCoverage, PlotLoop }
+import ../geometry/plots { box, moat }
+import ./helpers { cover_plot, shapes, signed_area }
+
+fn areas(loops: [PlotLoop]) -> List<Text> {
+  loops.map(signed_area).sorted_by(area => area).map(area => area.to_fixed(6))
+}
+
+fn three_corners() -> PlotCoverage { cover_plot([(3, 3, 3)], [[(0, 0), (12, 0), (0, 9)]]) }
+
+test "three corners" {
+  coverage = three_corners()
+  expect areas(coverage.short_outline()) == ["1.931417", "8.035662", "15.758588"]
+  expect areas(coverage.short_outline(minimum: 2.0)) == ["8.035662", "15.758588"]
+  expect areas(coverage.short_outline(minimum: 10.0)) == ["15.758588"]
+  expect coverage.short_outline(minimum: each(16.0, F64.infinity())) == []
+}
+
+test "nothing to leave out" {
+  (coverage, minimum) = (three_corners(), each(1.0, 0.0, -5.0, -F64.infinity(), F64.nan()))
+  expect coverage.short_outline(1, minimum) == coverage.short_outline()
+}
+
+test "a deeper depth" {
+  coverage = cover_plot(List.filled_by(12, at => (at % 4 * 5, at / 4 * 5, 5)), [box(0, 0, 15, 10)])
+  expect coverage.short_outline(3).size == 17
+  expect areas(coverage.short_outline(3, 1.5)) == List.filled(7, "2.169426")
+  expect coverage.short_outline(1, 1.5) == []
+  depth = each(5, Int.max_value())
+  expect areas(coverage.short_outline(depth, 100.0)) == ["150.000000"]
+  expect coverage.short_outline(depth, 151.0) == []
+}
+
+test "a tie" {
+  coverage = cover_plot([], [box(0, 0, 10, 4), box(1, -1, 3, 5)])
+  expect areas(coverage.short_outline(minimum: 4.0)) == ["4.000000", "28.000000"]
+  minimum = each(4.5, 28.0)
+  expect areas(coverage.short_outline(1, minimum)) == ["28.000000"]
+}
+
+test "a very small minimum" {
+  n = 1_000_000_000_000
+  coverage = cover_plot([(0, 0, n)], [box(0, 0, n, 1)])
+  expect shapes(coverage.short_outline(minimum: 1e-13)) == ["-0//"]
+  expect coverage.short_outline(minimum: 1e-12) == []
+}
+
+test "a patch stays at just the area that its loop shows, and no higher" {
+  coverage = three_corners()
+  ring = coverage.short_outline()[each(0..3)]
+  expect coverage.short_outline(1, ring.area).has(ring)
+  expect not coverage.short_outline(1, ring.area.nextafter(F64.infinity())).has(ring)
+}
+
+test "a small hole stays with its patch, and doesn't count toward its area" {
+  coverage = cover_plot([], [box(0, 0, 10, 10), box(4, 4, 5, 5)])
+  expect areas(coverage.short_outline(minimum: 99.0)) == ["-1.000000", "100.000000"]
+  expect coverage.short_outline(minimum: 99.5) == []
+}
+
+test "a patch in another's hole stays or goes by its own area" {
+  // From the outside in, the patches have areas of 76, 220 and 16.
+  coverage = cover_plot([], [box(-10, -10, 10, 10)] + moat(-8, -8, 8, 8) + moat(-2, -2, 2, 2))
+  expect areas(coverage.short_outline(minimum: 76.0))
+    == ["-324.000000", "-36.000000", "256.000000", "400.000000"]
+  expect areas(coverage.short_outline(minimum: 77.0)) == ["-36.000000", "256.000000"]
+}
+
+test "frames whose loops have the same area in floats are still told apart" {
+  // Each is a unit thick, but for the innermost, which is three.
+  n = 1 << 61
+  coverage = cover_plot(
+    [],
+    [box(-n, -n, n, n), box(7 - n, 7 - n, n - 7, n - 7)]
+      + moat(2 - n, 2 - n, n - 2, n - 2)
+      + moat(4 - n, 4 - n, n - 4, n - 4),
+  )
+
+  counts = [7.999, 8.001, 23.999, 24.001].map(size => coverage.short_outline(1, size * F64(n)).size)
+  expect counts == [6, 2, 2, 0]
+}
+
+test "a plot with no ground has no patches" {
+  coverage = cover_plot([(1, 1, 1)], [box(0, 0, 4, 4), box(0, 0, 4, 4)])
+  expect coverage.short_outline(minimum: 1.0) == []
+}

@@ -1,0 +1,50 @@
+// The patches that each minimum keeps, compared with the pieces of ground in the strip model.
+
+import disks
+import math { sum_of }
+import ../geometry/circle { Circle }
+import ../geometry/plots { Polygon, garden, yard }
+import ../geometry/samples { crowd }
+import ./helpers { cover_moved, labeled, plot_of, shapes, signed_area }
+import ./model
+
+// Returns rising minimums that are just either side of each area, and not too near any other.
+fn minimums_around(areas: [F64]) -> List<F64> {
+  areas
+    .flat_map(area => [area - 1e-8, area + 1e-8])
+    .filter(minimum => areas.all(area => (area - minimum).abs() > 1e-9))
+    .sorted_by(minimum => minimum)
+}
+
+fn expect_true_patches(all: [Circle], polygons: [Polygon]) {
+  coverage = disks.cover_plot(labeled(all), plot_of(polygons))
+  unit = (1 << 55) + 1
+  (large, scale) = (cover_moved(all, polygons, unit), 25.0 * F64(unit) * F64(unit))
+  cells = model.cells(all, polygons)
+  for depth in 1..=coverage.max_depth() + 1 {
+    areas = model.piece_areas(cells.filter(cell => cell.disks.size < depth))
+    var before = coverage.short_outline(depth)
+    for minimum in minimums_around(areas) {
+      loops = coverage.short_outline(depth, minimum)
+      kept = areas.filter(area => area >= minimum)
+      expect loops.count(ring => not ring.is_hole) == kept.size
+      expect (sum_of(loops, signed_area) - sum_of(kept, area => area)).abs() < 1e-9
+      expect shapes(large.short_outline(depth, minimum * scale)) == shapes(loops)
+
+      // No loop comes back, changes or moves.
+      expect loops == before.filter(ring => loops.has(ring))
+      before = loops
+    }
+  }
+}
+
+test "a minimum keeps just the patches that reach it, however the plot is scaled" (seed: u64) {
+  set_time_limit(120s)
+  expect_true_patches(crowd(seed).first_items(each(2, 6)), yard(seed))
+}
+
+test "that holds for patches with holes, and patches in holes" (seed: u64) {
+  set_time_limit(120s)
+  (all, polygons) = garden(seed)
+  expect_true_patches(all, polygons)
+}
