@@ -4,7 +4,7 @@ pub module
 
 part outline, patches, plot
 
-import math { sum_of, tau }
+import math { exact_sum, sum_of, tau }
 import ./geometry/area { Measure }
 import ./geometry/arrangement { Arrangement, Edge }
 import ./geometry/circle { Circle }

@@ -126,11 +126,15 @@ pub fn PlotCoverage.outline(self, depth: Depth = 1) -> List<PlotLoop> {
 // its holes. Their arcs run clockwise. A patch whose area is less than `minimum` is left out, along
 // with its holes.
 pub fn PlotCoverage.short_outline(self, depth: Depth = 1, minimum: F64 = 0.0) -> List<PlotLoop> {
-  boundaries = @short_boundaries[min(depth - 1, @max_depth())]
+  boundaries = @short_boundaries_at(depth)
   if not minimum > 0.0 { return @covered.plot_loops(boundaries) }
   areas = patch_areas(@covered.arrangement, boundaries)
-  kept = List.filled_by(boundaries.size, at => at).filter(at => not areas[at] < minimum)
+  kept = List.filled_by(boundaries.size, at => at).filter(at => not is_left_out(areas[at], minimum))
   @covered.plot_loops(kept.map(at => boundaries[at]))
+}
+
+fn PlotCoverage.short_boundaries_at(self, depth: Depth) -> [Boundary] {
+  @short_boundaries[min(depth - 1, @max_depth())]
 }
 
 fn Coverage.plot_loops(self, boundaries: [Boundary]) -> List<PlotLoop> {

@@ -3,6 +3,24 @@
 
 part of disks
 
+// Returns the total area of the patches that `short_outline(depth, minimum)` leaves out.
+pub fn PlotCoverage.left_out_area(self, depth: Depth = 1, minimum: F64 = 0.0) -> F64 {
+  if not minimum > 0.0 { return 0.0 }
+  boundaries = @short_boundaries_at(depth)
+  areas = patch_areas(@covered.arrangement, boundaries)
+
+  // Rounding mustn't take a part above the whole, or leave the whole looking like a part.
+  if areas.all(area => is_left_out(area, minimum)) { return @short_area(depth) }
+  var left_out = List<F64>()
+  for at, boundary in boundaries {
+    if not boundary.is_hole() and is_left_out(areas[at], minimum) { left_out.push(areas[at]) }
+  }
+
+  min(exact_sum(left_out), @short_area(depth))
+}
+
+fn is_left_out(area: F64, minimum: F64) -> Bool { area < minimum }
+
 // Returns, for each of one depth's boundaries, the area of the patch that it goes around or is a
 // hole in.
 fn patch_areas(arrangement: Arrangement, boundaries: [Boundary]) -> List<F64> {

@@ -5,7 +5,7 @@ import math { sum_of }
 import ../geometry/circle { Circle }
 import ../geometry/plots { Polygon, garden, yard }
 import ../geometry/samples { crowd }
-import ./helpers { cover_moved, labeled, plot_of, shapes, signed_area }
+import ./helpers { cover_moved, is_close, labeled, plot_of, shapes, signed_area }
 import ./model
 
 // Returns rising minimums that are just either side of each area, and not too near any other.
@@ -30,6 +30,12 @@ fn expect_true_patches(all: [Circle], polygons: [Polygon]) {
       expect loops.count(ring => not ring.is_hole) == kept.size
       expect (sum_of(loops, signed_area) - sum_of(kept, area => area)).abs() < 1e-9
       expect shapes(large.short_outline(depth, minimum * scale)) == shapes(loops)
+
+      left_out = sum_of(areas.filter(area => area < minimum), area => area)
+      found = coverage.left_out_area(depth, minimum)
+      expect (found - left_out).abs() < 1e-9 and (found == 0.0) == (kept.size == areas.size)
+      expect (found == coverage.short_area(depth)) == kept.is_empty()
+      expect is_close(large.left_out_area(depth, minimum * scale), found * scale, 1e-9)
 
       // No loop comes back, changes or moves.
       expect loops == before.filter(ring => loops.has(ring))

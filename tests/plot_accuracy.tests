@@ -1,18 +1,28 @@
 // Plots of any size, compared with the fine model. Each answer has to be right to a billionth of
 // itself, so what should be 0 has to be exactly 0.
 
-import disks { PlotLoop }
+import disks { PlotCoverage, PlotLoop }
 import math { sum_of }
 import ../geometry/circle { Circle }
 import ../geometry/plots { Polygon, awkward_yard, box }
 import ../geometry/samples { circles }
 import ./fine_strips { area }
-import ./helpers { cover_plot, is_close, labeled, plot_of }
+import ./helpers { cover_plot, is_close, labeled, plot_of, signed_area }
 
 fn expect_area(found: F64, loops: [PlotLoop], wanted: F64) {
   expect is_close(found, wanted, 1e-9) and loops.is_empty() == (wanted == 0.0)
   signed = sum_of(loops, ring => if ring.is_hole { -ring.area } else { ring.area })
   expect (signed - wanted).abs() <= 1e-9 * sum_of(loops, ring => ring.area)
+}
+
+// Whatever the minimum, the patches that are kept and those that aren't make up the short ground.
+fn expect_shared_out(coverage: PlotCoverage, depth: Int) {
+  for ring in coverage.short_outline(depth) {
+    kept = coverage.short_outline(depth, ring.area)
+    found = sum_of(kept, signed_area) + coverage.left_out_area(depth, ring.area)
+    expect (found - coverage.short_area(depth)).abs()
+      <= 1e-9 * (coverage.short_area(depth) + sum_of(kept, other => other.area))
+  }
 }
 
 fn expect_accurate(all: [Circle], polygons: [Polygon]) {
@@ -30,6 +40,7 @@ fn expect_accurate(all: [Circle], polygons: [Polygon]) {
       area(cells, cell => cell.disks.size < depth),
     )
     expect is_close(coverage.area(depth) + coverage.short_area(depth), plot.area(), 1e-9)
+    expect_shared_out(coverage, depth)
     for disk in 0..all.size {
       loss = coverage.loss("{disk}", depth) else panic("every disk has a loss")
       expect is_close(
