@@ -8,6 +8,9 @@ const fence: Polygon = [(-11, -5), (20, -5), (20, 9), (15, 16), (-11, 16)]
 const house: Polygon = [(3, 4), (10, 4), (10, 10), (3, 10)]
 const drive: Polygon = [(5, 9), (8, 9), (8, 17), (5, 17)]
 
+// The report doesn't list dry patches of less than this many square meters.
+const smallest_listed = 0.5
+
 fn sprinklers() -> List<Disk> {
   [
     Disk { label: "gate", x: 0, y: 0, radius: 7 },
@@ -34,13 +37,16 @@ fn report(all: [Disk], lawn: Plot, coverage: PlotCoverage) {
 
   dry = coverage.short_outline()
   Console.print("Dry: {coverage.short_area().to_fixed(2)} m² ({shape_of(dry)})")
-  for ring in dry.sorted_by(ring => -ring.area) {
+  for ring in coverage.short_outline(minimum: smallest_listed).sorted_by(ring => -ring.area) {
     corner = ring.pieces[0].start()
     kind = if ring.is_hole { "A hole" } else { "A patch" }
     Console.print(
       "  {kind} of {ring.area.to_fixed(2)} m², from ({corner.x.to_fixed(1)}, {corner.y.to_fixed(1)})"
     )
   }
+
+  left_out = coverage.left_out_area(minimum: smallest_listed)
+  Console.print("  Left out: {left_out.to_fixed(2)} m², in patches under {smallest_listed} m²")
 
   for disk in all {
     lost = coverage.loss(disk.label) else panic("every sprinkler has a loss")
