@@ -1,6 +1,6 @@
 // Runs the built package on large plots of each kind, checks its answers, and prints the times.
 
-import disks { Disk, Plot, Polygon }
+import disks { Disk, Plot, PlotCoverage, PlotLoop, Polygon }
 import math { pi, sum_of, tau }
 import random
 
@@ -52,11 +52,7 @@ pub fn check(name: Str, all: [Disk], fence: Polygon, cut_outs: [Polygon]) {
     loops = coverage.outline(depth) + coverage.short_outline(depth)
     pieces += loops.sum(ring => ring.pieces.size)
     expect_area(name, coverage.area(depth) + coverage.short_area(depth), plot.area())
-    expect_area(
-      name,
-      sum_of(loops, ring => if ring.is_hole { -ring.area } else { ring.area }),
-      plot.area(),
-    )
+    expect_area(name, area_of(loops), plot.area())
   }
 
   outlined = Clock.monotonic()
@@ -69,6 +65,55 @@ pub fn check(name: Str, all: [Disk], fence: Polygon, cut_outs: [Polygon]) {
   Console.print(
     "{name}: {all.size} disks, {pieces} pieces; {times}, losses {Clock.monotonic() - outlined}"
   )
+
+  check_minimums(name, coverage)
+}
+
+fn area_of(loops: [PlotLoop]) -> F64 {
+  sum_of(loops, ring => if ring.is_hole { -ring.area } else { ring.area })
+}
+
+// Tries a minimum that keeps most patches, and one that keeps few, at depths from first to last.
+fn check_minimums(name: Str, coverage: PlotCoverage) {
+  var slowest = 0s
+  for depth in [1, coverage.max_depth() / 2 + 1, coverage.max_depth() + 1] {
+    short = coverage.short_area(depth)
+    for minimum in [1e-8 * short, 1e-3 * short] {
+      start = Clock.monotonic()
+      kept = coverage.short_outline(depth, minimum)
+      slowest = max(slowest, Clock.monotonic() - start)
+      expect_area(name, area_of(kept) + coverage.left_out_area(depth, minimum), short)
+      if kept.any(ring => not ring.is_hole and ring.area < minimum) {
+        panic("{name}: a patch under {minimum} was kept")
+      }
+    }
+  }
+
+  Console.print("{name}: the slowest outline with a minimum took {slowest}")
+}
+
+// Totals can balance with holes in the wrong patches too. So here paths cut a lawn into 1,000
+// strips of one size, and each has a different number of holes, from 1 to 1,000.
+fn check_strips() {
+  strips = 1_000
+  var all = List<Disk>()
+  for strip in 0..strips {
+    for at in 0..=strip {
+      all.push(Disk { label: "{all.size}", x: 6 * strip + 3, y: 4 * at + 2, radius: 1 })
+    }
+  }
+
+  paths = List.filled_by(strips, strip => box(6 * strip, 0, 6 * strip + 1, 4 * strips))
+  coverage = disks.cover_plot(all, Plot(box(0, 0, 6 * strips, 4 * strips), paths))
+  whole = F64(5 * 4 * strips)
+  minimum = whole - 400.5 * pi
+  kept = coverage.short_outline(1, minimum)
+  if kept.size != 400 + 400 * 401 / 2 or kept.any(ring => ring.pieces[0].start().x > 2_400.0) {
+    panic("strips: the {kept.size} loops aren't those of the first 400 strips")
+  }
+
+  lost = 600.0 * whole - F64(all.size - 400 * 401 / 2) * pi
+  expect_area("strips", coverage.left_out_area(1, minimum), lost)
 }
 
 // Totals can balance with the wrong loops, so this lawn has its answers worked out by hand.
@@ -108,6 +153,11 @@ fn check_head_to_head() {
     panic("head to head: {alone.size} of the {slivers.size} slivers lie along a side")
   }
 
+  expect_area("lone slivers", coverage.left_out_area(3, 1.5 * sliver), sliver * F64(alone.size))
+  if coverage.short_outline(3, 1.5 * sliver) != slivers.filter(ring => ring.pieces.size != 3) {
+    panic("head to head: the minimum doesn't keep just the double slivers")
+  }
+
   loops = coverage.outline(2)
   if loops.size != 1 + cut_outs.size or loops.any(ring => ring.pieces.size != 4) {
     panic("head to head: the ground that's covered twice isn't just the plot")
@@ -122,6 +172,7 @@ fn expect_area(name: Str, found: F64, wanted: F64) {
 
 fn main() {
   check_head_to_head()
+  check_strips()
   check("surveyed", scattered(100_000, 3_500), surveyed(0.02), sheds())
   check("huge", scattered(100_000, 3_500, 1 << 42), surveyed(0.02, 1 << 42), sheds(1 << 42))
   check("spiky", scattered(100_000, 100), surveyed(0.9), sheds())
