@@ -18,19 +18,26 @@ pub fn owners(arrangement: Arrangement, outers: [Cycle], holes: [Cycle]) -> List
   cells = samples.map(of_hole => of_hole[0].spot.cell)
   tree = Tree(cells.map(cell => Bounds { low: cell, high: cell }))
 
-  // A patch can lie in another's hole, and then both go around its own holes. But the other goes
-  // around one more at least, so a hole's patch is the one that goes around the fewest. Their areas
-  // could be too close to tell.
-  var found: List<Int?> = List.filled(holes.size, none), counts = List<Int>()
-  for index, outer in outers {
-    enclosure = Enclosure(arrangement, outer)
-    vertices = Set.of(outer.map(edge => arrangement.edges[edge].from))
-    inside = tree.within(enclosure.bounds()).filter(hole => {
+  // A patch can lie in another's hole, and then both go around its own holes. If the inner one's
+  // bounds start further right, it's tried first and keeps them. If not, the areas could be too
+  // close to tell as well, but the inner one goes around fewer holes.
+  reaches = outers.map(outer => Enclosure(arrangement, outer).bounds())
+  order = List.filled_by(outers.size, index => index).sorted_by(index => reaches[index].low.x)
+  var found: List<Int?> = List.filled(holes.size, none), counts = List.filled(outers.size, 0)
+  for index in reverse order {
+    near = tree.within(reaches[index]).filter(hole => {
+      not (found[hole] is some(other) and reaches[other].low.x > reaches[index].low.x)
+    })
+
+    if near.is_empty() { continue }
+    enclosure = Enclosure(arrangement, outers[index])
+    vertices = Set.of(outers[index].map(edge => arrangement.edges[edge].from))
+    inside = near.filter(hole => {
       off_loop = samples[hole].first_where(sample => not sample.is_among(vertices))
       off_loop is some(sample) and enclosure.holds(sample.spot)
     })
 
-    counts.push(inside.size)
+    counts[index] = inside.size
     for hole in inside {
       if found[hole] is some(other) and counts[other] < inside.size { continue }
       found[hole] = index

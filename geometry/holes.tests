@@ -9,7 +9,8 @@ fn pairs(triples: [(Int, Int, Int)], polygons: [Polygon], depth: Int = 1) -> Lis
   arrangement = Arrangement(circles(triples), land_of(polygons))
   var tracer = Tracer(arrangement)
   all = tracer.trace(arrangement, short_edges_by_depth(arrangement, triples.size + 1)[depth - 1])
-  outers = all.filter(cycle => area.enclosed(arrangement, cycle).area > 0.0)
+  var outers = all.filter(cycle => area.enclosed(arrangement, cycle).area > 0.0)
+  if each(false, true) { outers.reverse() }
   holes = all.filter(cycle => area.enclosed(arrangement, cycle).area < 0.0)
   found = owners(arrangement, outers, holes)
   List
@@ -32,6 +33,14 @@ test "a hole is in the patch around it, and not in one whose bounds it's in" {
 test "a hole is in the innermost patch around it" {
   polygons = [box(-10, -10, 10, 10)] + moat(-7, -7, 7, 7) + moat(-3, -3, 3, 3)
   expect pairs([(0, 0, 1)], polygons) == [(3.0, 36.0), (64.0, 196.0), (256.0, 400.0)]
+}
+
+test "that holds for patches that reach just as far left" {
+  // The two cut-outs make a moat that's pinched against the fence at (0, 0).
+  (upper, lower) =
+    ([(0, 0), (10, 4), (10, 0), (12, 0), (12, 6)], [(0, 0), (12, -6), (12, 0), (10, 0), (10, -4)])
+  expect pairs([(7, 0, 1), (16, 0, 2)], [box(0, -10, 20, 10), upper, lower])
+    == [(3.0, 40.0), (13.0, 400.0), (72.0, 400.0)]
 }
 
 test "a hole may touch the loop around its patch, at any of its corners" {

@@ -28,6 +28,14 @@ pub fn sheds(unit: Int = 1) -> List<Polygon> {
   })
 }
 
+// Returns 500 moats, one inside another, that go around all the disks. Each is two cut-outs.
+fn moats() -> List<Polygon> {
+  List.filled_by(500, at => reach + 1_000 + 10 * at).flat_map(n => {
+    half: Polygon = [(-n - 1, -n - 1), (n + 1, -n - 1), (n + 1, n + 1), (n, n), (n, -n), (-n, -n)]
+    [half, half.map(((x, y)) => (-x, -y))]
+  })
+}
+
 // A round fence of 10,000 corners, each of which is drawn in by up to `roughness` of the way.
 fn surveyed(roughness: F64, unit: Int = 1) -> Polygon {
   var rng = random.new(2)
@@ -176,5 +184,11 @@ fn main() {
   check("surveyed", scattered(100_000, 3_500), surveyed(0.02), sheds())
   check("huge", scattered(100_000, 3_500, 1 << 42), surveyed(0.02, 1 << 42), sheds(1 << 42))
   check("spiky", scattered(100_000, 100), surveyed(0.9), sheds())
+  check(
+    "moated",
+    scattered(100_000, 100),
+    box(-2 * reach, -2 * reach, 2 * reach, 2 * reach),
+    moats(),
+  )
   check("heaped", scattered(300, 2 * reach), surveyed(0.02), sheds())
 }
