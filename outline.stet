@@ -127,10 +127,9 @@ pub fn PlotCoverage.outline(self, depth: Depth = 1) -> List<PlotLoop> {
 // with its holes.
 pub fn PlotCoverage.short_outline(self, depth: Depth = 1, minimum: F64 = 0.0) -> List<PlotLoop> {
   boundaries = @short_boundaries_at(depth)
-  if not minimum > 0.0 { return @covered.plot_loops(boundaries) }
-  areas = patch_areas(@covered.arrangement, boundaries)
-  kept = List.filled_by(boundaries.size, at => at).filter(at => not is_left_out(areas[at], minimum))
-  @covered.plot_loops(kept.map(at => boundaries[at]))
+  loops = @covered.plot_loops(boundaries)
+  if not minimum > 0.0 { return loops }
+  kept(loops, patch_areas(@covered.arrangement, boundaries), minimum)
 }
 
 fn PlotCoverage.short_boundaries_at(self, depth: Depth) -> [Boundary] {

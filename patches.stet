@@ -19,11 +19,33 @@ pub fn PlotCoverage.left_out_area(self, depth: Depth = 1, minimum: F64 = 0.0) ->
   min(exact_sum(left_out), @short_area(depth))
 }
 
+// Returns the loops that a minimum keeps, given the area of each one's patch.
+fn kept(loops: [PlotLoop], areas: [F64], minimum: F64) -> List<PlotLoop> {
+  require areas.size == loops.size
+
+  claim every at in 0..loops.size {
+    areas[at] < minimum or any ring in result { identical(ring, loops[at]) }
+  }
+
+  claim every ring in result {
+    any at in 0..loops.size { not areas[at] < minimum and identical(ring, loops[at]) }
+  }
+
+  var found = List<PlotLoop>()
+  for at, ring in loops {
+    if not is_left_out(areas[at], minimum) { found.push(ring) }
+  }
+
+  found
+}
+
 fn is_left_out(area: F64, minimum: F64) -> Bool { area < minimum }
 
 // Returns, for each of one depth's boundaries, the area of the patch that it goes around or is a
 // hole in.
 fn patch_areas(arrangement: Arrangement, boundaries: [Boundary]) -> List<F64> {
+  claim result.size == boundaries.size
+
   indexes = List.filled_by(boundaries.size, at => at)
   outers = indexes.filter(at => not boundaries[at].is_hole())
   inners = indexes.filter(at => boundaries[at].is_hole())
@@ -46,4 +68,36 @@ fn patch_areas(arrangement: Arrangement, boundaries: [Boundary]) -> List<F64> {
   }
 
   areas
+}
+
+pub proof fn raising_the_minimum_brings_nothing_back(
+  coverage: PlotCoverage,
+  depth: Depth,
+  low: F64,
+  high: F64,
+) {
+  require low <= high
+
+  claim is_among(coverage.short_outline(depth, high), coverage.short_outline(depth, low))
+}
+
+spec fn is_among(loops: [PlotLoop], others: [PlotLoop]) -> Bool {
+  every ring in loops {
+    any other in others { identical(ring, other) }
+  }
+}
+
+pub proof fn only_a_positive_minimum_leaves_out(
+  coverage: PlotCoverage,
+  depth: Depth,
+  minimum: F64,
+) {
+  require not minimum > 0.0
+
+  claim identical(coverage.short_outline(depth, minimum), coverage.short_outline(depth))
+  claim coverage.left_out_area(depth, minimum) == 0.0
+}
+
+pub proof fn no_more_is_left_out_than_is_short(coverage: PlotCoverage, depth: Depth, minimum: F64) {
+  claim not coverage.left_out_area(depth, minimum) > coverage.short_area(depth)
 }
