@@ -73,18 +73,43 @@ fn main() {
 | `coverage.area(depth = 1)`, `loss(label, depth = 1)`, `max_depth()` | As above, counting only ground in the plot. |
 | `coverage.outline(depth = 1)` | The boundary of the covered ground, as a list of `PlotLoop { pieces, area, is_hole }`. Each piece is `:arc(arc, direction)` or `:straight(start, end)`, and has `start()` and `end()`. |
 | `coverage.short_area(depth = 1)` | The area of the plot that fewer than `depth` disks cover. At depth 1 that's the dry ground, and beyond the deepest depth it's the whole plot. |
-| `coverage.short_outline(depth = 1)` | The boundary of that ground, in the same form. |
+| `coverage.short_outline(depth = 1, minimum = 0.0)` | The boundary of that ground, in the same form, without any patch whose area is less than `minimum`. |
+| `coverage.left_out_area(depth = 1, minimum = 0.0)` | The total area of the patches that this leaves out. |
 
 A polygon is a list of `(x, y)` corners, which can be any Ints. It may run either way and be concave. A corner may lie along a straight side, and one that's repeated at once, or a last one that repeats the first, counts once. A polygon is refused if it has fewer than three different corners, or if its sides cross, overlap or touch anywhere but end to end. Cut-outs may touch or overlap each other and the fence. They don't block spray, and a disk's center may lie anywhere.
 
 The ground that you asked for is always on a loop's left. So `direction` is `:counterclockwise` for covered ground and `:clockwise` for short ground, and an arc ends at the angle `start_angle + direction.sign * sweep`.
 
-demo/main.stet reports on a lawn with a house, its sprinklers and its dry patches, and shows how to draw the loops as SVG. Build it with `stet build demo/main.stet -o tmp/demo`, and run `tmp/demo` or `tmp/demo svg > tmp/lawn.svg`.
+### Leaving out specks
+Give `short_outline` a minimum area to see only the patches that matter. Many specks can add up, so ask what was left out too.
+
+```stet
+import local/disks { Disk, Plot }
+
+fn main() {
+  lawn = Plot([(0, 0), (12, 0), (0, 9)])
+  coverage = disks.cover_plot([Disk { label: "middle", x: 3, y: 3, radius: 3 }], lawn)
+
+  // Each of the three corners stays dry, but one is too small to matter.
+  for boundary in coverage.short_outline(minimum: 2.0) {
+    Console.print("dry: {boundary.area.to_fixed(2)}")  // 15.76 and 8.04
+  }
+
+  Console.print("left out: {coverage.left_out_area(minimum: 2.0).to_fixed(2)}")  // 1.93
+}
+```
+
+A patch is one connected piece of short ground, and pieces that meet only at points are separate patches. Its area is that of the loop around it less its holes, and its holes stay or go with it. A patch that lies in another's hole counts by itself. The loops that stay are just as they are without a minimum.
+
+A patch stays if its measured area equals the minimum. That's accurate to a billionth, so one whose true area is closer than that to the minimum may go either way. A minimum that isn't above 0 leaves nothing out. You can try any number of minimums on one coverage, and its other answers don't change.
+
+### The demo
+demo/main.stet reports on a lawn with a house, its sprinklers and its dry patches of 0.5 m² or more, and shows how to draw the loops as SVG. Build it with `stet build demo/main.stet -o tmp/demo`, and run `tmp/demo` or `tmp/demo svg > tmp/lawn.svg`.
 
 ## Accuracy and speed
 Which circles touch, which crossings coincide and what order they come in are all decided exactly. So is whether a rim touches a side, crosses it or passes through a corner. Floats make the clear calls, and big integers make the close ones.
 
-The numbers that come back are floats. Each depth's covered or short area, a plot's area, each loss and each loop's area is within a billionth of its own size, even for a speck between huge disks, and is usually far closer. The area at a depth is that of its loops less its holes, but take it from `area`, since for a thin frame your own subtraction would cancel. A point's coordinate is off by at most 3e-16 of itself plus 2e-15 of its disk's radius, so a very short arc can seem to have no length. Corners can be a whole unit out once a radius passes 5e14. That goes for a straight piece's end on a rim too, but a plot's own corners, and points where two sides cross, are off by at most 3e-16 of themselves.
+The numbers that come back are floats. Each depth's covered or short area, a plot's area, each loss, each loop's area and each area that's left out is within a billionth of its own size, even for a speck between huge disks, and is usually far closer. The area at a depth is that of its loops less its holes, but take it from `area`, since for a thin frame your own subtraction would cancel. A point's coordinate is off by at most 3e-16 of itself plus 2e-15 of its disk's radius, so a very short arc can seem to have no length. Corners can be a whole unit out once a radius passes 5e14. That goes for a straight piece's end on a rim too, but a plot's own corners, and points where two sides cross, are off by at most 3e-16 of themselves.
 
 Time and memory grow with the number of disks and of overlapping pairs. `cover` takes about 2 s for 200,000 scattered disks with 1.6 million arcs, and 0.4 s for a heap of 1,000 with 1.1 million (test/large.stet). Three things cost more than that suggests:
 - A small disk is also compared with each larger one that it's near, within about eleven of that one's radii. So 200,000 small disks just outside 5,000 nested ones take 11 s, and 0.5 s if they're far away.
@@ -95,6 +120,8 @@ A fence of 10,000 corners with 1,000 small cut-outs takes 0.1 s to make a plot o
 - A side is compared with each other side whose upright bounding box it passes through. So a fence of 5,000 slanting teeth that each run right across the plot takes 10 s (slow/combs.stet).
 - Every side of the plot is traced at every depth. So that first plot takes 7 s under 1,000 nested disks.
 
+Patches are only worked out in a call that gives a minimum, and afresh in each. On that first plot such a call takes 0.3 s. Each hole is compared with the patches and sides whose upright bounding boxes it's in, so 100,000 holes take about 2 s inside 500 nested patches, and 100,000 tiny disks take 7 s among those slanting teeth.
+
 ## What's proved
 - `relation_to` gives the textbook answer for any two disks, with no rounding or overflow. Disks that share a point with integer coordinates are never called apart, and a disk that's called inside another has no such point outside it.
 - No pair of disks is missed. Each disk with a radius is counted once, on the one rim that it shares with its copies. Each rim finds just the rims at least as large that cross it, touch it or contain it, once each. Passing those crossings back to the larger rim, and counting depths from them, are only tested.
@@ -102,6 +129,7 @@ A fence of 10,000 corners with 1,000 small cut-outs takes 0.1 s to make a plot o
 - The exact comparisons are right. A number with a square root in it gets its true sign, and two such numbers, or two exact points of a rim, get their true order. Claims have no square roots, so this is stated through fractions: a comparison agrees with every fraction that lies between its numbers, and numbers with equal terms compare as equal. Choosing which calls are close enough to need this, sorting by it, and the exact test of which way a loop turns are only tested.
 - The area that's returned is never negative, and never grows as the depth rises. Where rounding would put two depths the wrong way around, the shallower gets the deeper one's area, which raises it by at most three billionths.
 - On a plot, covered area never grows and short area never shrinks as the depth rises, and both stay between 0 and the plot's area, at which they're capped. This rests on the checks below. Beyond the deepest depth, all of the plot is short.
+- Raising the minimum never brings a patch back: each loop that comes back for one minimum also does for every lower one. A minimum that isn't above 0 gives the same outline as none, and leaves out an area of exactly 0. The area that's left out is never more than the short area, at which it's capped. Which patch a hole is in, each patch's area and their total are only tested.
 - Which side of a line a corner is on, and whether a line misses a disk, touches it or cuts it, are worked out with no rounding or overflow. A line that has a point with rational coordinates in a disk is never said to miss it, and two sides that share such a point are always said to meet. The exact form of a point where a rim meets a line lies on both. Finding which sides and disks to compare, whether that point is between the side's ends, and which polygons are refused, are only tested.
 - `cover` and `cover_plot` refuse a list exactly when two of its labels are the same. Which label they name is only tested.
 
@@ -112,9 +140,11 @@ A call panics if one of these fails.
 - Every loop closes: each arc or straight piece starts at exactly the point where the one before it ends.
 - Each depth's measured area is positive, and no deeper one's is more than three billionths above it. The proof that area never grows rests on this check, and doesn't show that the measurements are right.
 - On a plot, the same goes for short ground where there's any, with the depths the other way around. And at every depth, the measured covered and short areas add up to the plot's, to within three billionths of it.
+- With a minimum, every hole is found to be in some patch.
 
 ## What's only tested
 - Areas and losses. Small, crowded layouts are compared with a model that integrates strip by strip (tests/model.tests). That includes a disk inside another adding nothing to the union, while it counts at depth 2. Layouts of up to eight disks of any size are compared, to a billionth, with a model in 640-bit arithmetic (tests/fine_model.tests). One large grid is compared with answers that were worked out by hand, and other large layouts are only checked by totals that have to balance.
 - Which loops there are. Small layouts have their pieces of ground counted by the first model. At any size, the order of the crossings on each rim, each turn from one rim to another, and each arc's ends and sweep are compared with 640-bit arithmetic.
 - Plots. Small, crowded ones have their areas, losses and pieces of ground compared with the strip model, and each loop is checked against the ground on either side of it. They're also turned and enlarged up to 2^58 times, which has to keep their loops. Plots of any size with a few disks are compared, to a billionth, with strips in 640-bit arithmetic (tests/fine_strips.tests), and each of their turns with the true one. One large plot is compared with answers that were worked out by hand, and others by totals that have to balance. Refusals are compared with a plain check of every pair of sides.
+- Minimums. On small plots, including ones with patches inside each other's holes, the patches that stay and the area that's left out are compared with the strip model's pieces of ground, at minimums just either side of each piece's area. Enlarging those plots 2^57 times has to keep the same patches. Whether a loop goes around a point is compared with 640-bit arithmetic. Two large plots are compared with answers that were worked out by hand, and others by totals that have to balance.
 - The error bounds that decide when floats are trusted: on an angle, on a position along a side, on an area in floats, and on an area in big integers. Each is compared with the true error, on disks that are huge, nearly coincide or cross at tiny angles.
