@@ -123,17 +123,22 @@ A fence of 10,000 corners with 1,000 small cut-outs takes 0.1 s to make a plot o
 Patches are only worked out in a call that gives a minimum, and afresh in each. On that first plot such a call takes 0.3 s. Each hole is compared with the patches and sides whose upright bounding boxes it's in, so 100,000 holes take about 2 s inside 500 nested patches, and 100,000 tiny disks take 7 s among those slanting teeth.
 
 ## What's proved
-- `relation_to` gives the textbook answer for any two disks, with no rounding or overflow. Disks that share a point with integer coordinates are never called apart, and a disk that's called inside another has no such point outside it.
-- No pair of disks is missed. Each disk with a radius is counted once, on the one rim that it shares with its copies. Each rim finds just the rims at least as large that cross it, touch it or contain it, once each. Passing those crossings back to the larger rim, and counting depths from them, are only tested.
-- The exact form of a point where two circles cross or touch lies on both, and a crossing is on the correct side of the line between their centers.
-- The exact comparisons are right. A number with a square root in it gets its true sign, and two such numbers, or two exact points of a rim, get their true order. Claims have no square roots, so this is stated through fractions: a comparison agrees with every fraction that lies between its numbers, and numbers with equal terms compare as equal. Choosing which calls are close enough to need this, sorting by it, and the exact test of which way a loop turns are only tested.
-- The area that's returned is never negative, and never grows as the depth rises. Where rounding would put two depths the wrong way around, the shallower gets the deeper one's area, which raises it by at most three billionths.
-- On a plot, covered area never grows and short area never shrinks as the depth rises, and both stay between 0 and the plot's area, at which they're capped. This rests on the checks below. Beyond the deepest depth, all of the plot is short.
-- Raising the minimum never brings a patch back: each loop that comes back for one minimum also does for every lower one. A minimum that isn't above 0 gives the same outline as none, and leaves out an area of exactly 0. The area that's left out is never more than the short area, at which it's capped. Which patch a hole is in, each patch's area and their total are only tested.
-- Which side of a line a corner is on, and whether a line misses a disk, touches it or cuts it, are worked out with no rounding or overflow. A line that has a point with rational coordinates in a disk is never said to miss it, and two sides that share such a point are always said to meet. The exact form of a point where a rim meets a line lies on both. Finding which sides and disks to compare, whether that point is between the side's ends, and which polygons are refused, are only tested.
-- `cover` and `cover_plot` refuse a list exactly when two of its labels are the same. Which label they name is only tested.
+That the areas, losses and outlines are the true ones is [only tested](#whats-only-tested), and so is the rule that no call panics. The proofs cover the calls that return, and rely on the claims of Stet's big integers.
 
-These cover the calls that return, and rely on the claims of Stet's big integers. That no call panics is only tested.
+About the answers:
+- `relation_to` gives the textbook answer for any two disks, with no rounding or overflow.
+- `cover` and `cover_plot` refuse a list exactly when two of its labels are the same. Which label they name is only tested.
+- Covered area is never negative, and never grows as the depth rises. On a plot, short area never shrinks as the depth rises, and both stay between 0 and the plot's area. The code sees to this itself: it caps them at the plot's area, evens out two depths that are out of order by up to three billionths, and panics at a larger gap.
+- Beyond the deepest depth, the covered area is 0 and the short area is the whole plot's.
+- Raising the minimum never brings a patch back. A minimum that isn't above 0 gives the same outline as none, and leaves out an area of exactly 0.
+- A minimum leaves out just the patches whose measured area is smaller. Only the last step is proved, which keeps or drops each loop by the area that it's given for its patch. Finding which patch a hole is in, and each patch's area, are only tested.
+- The area that's left out is never more than the short area, because it's capped there. That it's the right total is only tested.
+
+About the steps that lead to them:
+- No pair of overlapping or touching disks is missed, and no disk is counted twice. What's proved is that each disk with a radius is put on just one rim, with its copies, and that the smaller rim of each pair finds the other, once. Telling the larger rim, and counting depths, are only tested.
+- Which side of a line a corner is on, and whether a line misses a disk, touches it or cuts it, are worked out with no rounding or overflow. Two sides that share a point are said to meet whenever they're compared. The rest is only tested: that other sides aren't said to meet, which sides and disks get compared, whether a rim meets a side between its ends, and which polygons are refused.
+- Where a rim meets another rim or a line, the exact point that's worked out lies on both. Rounding it to the floats that you get back is only tested.
+- When two exact points of a rim, or two exact numbers, are compared, they get their true order. (Claims have no square roots, so this is stated as agreeing with every fraction that lies between them.) Most comparisons are made in floats instead. Choosing which are too close for that, sorting by them, and which way a loop turns are only tested.
 
 ## What's checked on every call
 A call panics if one of these fails.
