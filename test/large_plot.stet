@@ -3,13 +3,10 @@
 import disks { Disk, Plot, PlotCoverage, PlotLoop, Polygon }
 import math { pi, sum_of, tau }
 import random
+import ./support/layouts { box, expect_area }
 
 // The fences here reach this far from the origin, in some unit.
 pub const reach = 500_000
-
-fn box(left: Int, bottom: Int, right: Int, top: Int) -> Polygon {
-  [(left, bottom), (right, bottom), (right, top), (left, top)]
-}
 
 pub fn scattered(count: Size, largest: Int, unit: Int = 1) -> List<Disk> {
   var rng = random.new(1)
@@ -169,12 +166,6 @@ fn check_head_to_head() {
   loops = coverage.outline(2)
   if loops.size != 1 + cut_outs.size or loops.any(ring => ring.pieces.size != 4) {
     panic("head to head: the ground that's covered twice isn't just the plot")
-  }
-}
-
-fn expect_area(name: Str, found: F64, wanted: F64) {
-  if not (found - wanted).abs() <= 1e-9 * wanted {
-    panic("{name}: an area is {found}, not {wanted}")
   }
 }
 

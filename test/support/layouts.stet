@@ -1,0 +1,42 @@
+// Large layouts, and a way to compare their times, for the scripts to share.
+
+import disks { Disk, Plot, PlotCoverage, Polygon }
+
+// Each disk is (x, y, radius). The first polygon is the fence.
+pub data Layout { triples: List<(Int, Int, Int)>, polygons: List<Polygon> }
+
+pub fn box(left: Int, bottom: Int, right: Int, top: Int) -> Polygon {
+  [(left, bottom), (right, bottom), (right, top), (left, top)]
+}
+
+// A layout's coverage, and how long it took to make the plot and cover it.
+pub data Trial { coverage: PlotCoverage, plot_area: F64, time: Duration }
+
+pub fn Layout.cover(self) -> Trial {
+  all = List.filled_by(@triples.size, at => {
+    (x, y, radius) = @triples[at]
+    Disk { label: "{at}", x, y, radius }
+  })
+
+  start = Clock.monotonic()
+  plot = Plot(@polygons[0], @polygons[1..])
+  coverage = disks.cover_plot(all, plot)
+  Trial { coverage, plot_area: plot.area(), time: Clock.monotonic() - start }
+}
+
+// Machines differ, so a time is only compared with that of a job that should take about as long.
+// The margin is for a busy machine.
+pub fn expect_time(name: Str, found: Duration, fair: Duration) {
+  Console.print("{name}: {found}, against {fair}")
+  if found > fair * 5 + 300ms { panic("{name}: it took {found}, against {fair}") }
+}
+
+pub fn expect_area(name: Str, found: F64, wanted: F64, tolerance: F64 = 1e-9) {
+  if not (found - wanted).abs() <= tolerance * wanted {
+    panic("{name}: an area is {found}, not {wanted}")
+  }
+}
+
+pub fn expect_count(name: Str, found: Int, wanted: Int) {
+  if found != wanted { panic("{name}: a count is {found}, not {wanted}") }
+}
