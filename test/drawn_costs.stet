@@ -1,0 +1,45 @@
+// Draws large plots of many shapes, and changes each in a way that should add little to its time.
+
+import disks { Polygon }
+import random { Rng }
+import ./support/layouts { Layout, box, expect_area, expect_time }
+
+// The plots here are about this wide.
+const width = 1_000_000
+
+fn scattered(edit rng: Rng, count: Size, radius: Int) -> List<(Int, Int, Int)> {
+  List.filled_by(count, _ => (rng.below(width), rng.below(width), radius))
+}
+
+// A square field with paths that run nearly all the way up it, and lean a little.
+fn field(edit rng: Rng, paths: Size) -> List<Polygon> {
+  pitch = width / (paths + 2)
+  lean = rng.below(pitch)
+  [box(0, 0, width, width)] + List.filled_by(paths, at => {
+    x = (at + 1) * pitch
+    path: Polygon = [(x, 9), (x + 9, 9), (x + lean + 9, width - 9), (x + lean, width - 9)]
+    path
+  })
+}
+
+// Shallow disks that cross sides, and a deep heap whose rims they hardly cross, should take about
+// as long together as apart. The heap is in a corner, or else over the whole field.
+fn check_heap(edit rng: Rng, is_over_all: Bool) {
+  polygons = field(edit rng, 20 + rng.below(100))
+  shallow = scattered(edit rng, 40_000, 1_500 + rng.below(1_500))
+  rims = 1 + rng.below(5)
+  heap: List<(Int, Int, Int)> = List.filled_by(1_000 + rng.below(500), at => {
+    (100, 100, at % rims + if is_over_all { 2 * width } else { 50 })
+  })
+
+  (first, second) =
+    (Layout { triples: shallow, polygons }.cover(), Layout { triples: heap, polygons }.cover())
+  both = Layout { triples: shallow + heap, polygons }.cover()
+  expect_area("a heap", both.coverage.area(heap.size / 10), second.coverage.area(heap.size / 10))
+  expect_time("a heap", both.time, first.time + second.time)
+}
+
+fn main() {
+  var rng = random.new(1)
+  for round in 0..4 { check_heap(edit rng, round % 2 == 0) }
+}
