@@ -58,7 +58,7 @@ pub fn cover_plot(disks: [Disk], plot: Plot) -> PlotCoverage fails DuplicateLabe
   claim if succeeds { result.whole_area == plot.area() }
 
   covered = cover_land(disks, plot.land)
-  layers = cycles.short_edges_by_depth(covered.arrangement, covered.max_depth() + 1)
+  layers = cycles.short_edges_by_depth(covered.arrangement)
   (short_boundaries, measured) = trace_and_measure(covered.arrangement, layers)
   for layer, short in measured {
     gap = covered.area(layer + 1) + short - plot.area()

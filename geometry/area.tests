@@ -13,7 +13,7 @@ fn expect_honest_bounds(all: [Circle], land: Land? = none) {
   arrangement = Arrangement(all, land)
   var tracer = Tracer(arrangement)
   var layers = edges_by_depth(arrangement)
-  layers.append(short_edges_by_depth(arrangement, layers.size + 1))
+  layers.append(short_edges_by_depth(arrangement))
   for layer in layers {
     if layer.is_empty() { continue }
     for boundary in tracer.trace(arrangement, layer) + [layer] {

@@ -1,7 +1,7 @@
 // Splits each circle wherever another meets it, and counts the disks that cover each piece. If
 // there's land, its borders split the circles too, and only ground on the land counts as covered.
 
-part borders
+part borders, legs
 
 import big { Integer }
 import math { tau }
@@ -73,13 +73,17 @@ pub fn Edge.reversed(self) -> Edge {
 }
 
 // The rims are in order of size. The straight edges come first, then the counterclockwise ones in
-// order of rim and then of angle, and then the clockwise ones.
+// order of rim and then of angle. Those are the `piece_count` pieces that everything is split into.
+// After them come the clockwise edges, and then straight ones that join several pieces into a leg.
 pub type Arrangement {
   pub readonly rims: List<Rim>,
   pub readonly vertices: List<Vertex> = [],
   pub readonly edges: List<Edge> = [],
   pub readonly nodes: List<Node> = [],
   pub readonly borders: List<Border> = [],
+  pub readonly legs: List<Leg> = [],
+  pub readonly piece_count: Size = 0,
+  pub readonly deepest: Int = 0,
 }
 
 // A place where a rim meets `other`. A border or the smaller rim is split first, and tells the
@@ -109,7 +113,13 @@ pub fn Arrangement.new(circles: [Circle], land: read Land? = none) -> Arrangemen
     arrangement.add_edges(rim, marks, stops, depth, starts_on_land[rim])
   }
 
-  if land is not none { arrangement.add_clockwise_edges() }
+  arrangement.piece_count = arrangement.edges.size
+  arrangement.deepest = arrangement.edges.max_by(edge => edge.inner_depth)?.inner_depth else 0
+  if land is not none {
+    arrangement.add_clockwise_edges()
+    arrangement.add_legs()
+  }
+
   arrangement
 }
 

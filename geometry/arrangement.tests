@@ -133,6 +133,7 @@ fn is_covered(circle: Circle, point: Vector) -> Bool {
 fn expect_sound_on(polygons: [Polygon], all: [Circle]) {
   arrangement = Arrangement(all, land_of(polygons))
   for index, edge in arrangement.edges {
+    if index >= arrangement.piece_count and edge.course is :straight(_) { continue }
     (middle, inward) = middle_of(arrangement, edge)
     depths = [middle - inward, middle + inward].map(point => {
       if is_in_plot(polygons, point.x, point.y) {
@@ -166,4 +167,27 @@ test "on land, each edge knows the depths beside it and the disks over it" (seed
 
 test "that holds with many circles and borders through one point" {
   expect_sound_on([box(-9, -9, 9, 9), box(0, 0, 3, 3), [(0, 0), (-4, -3), (-3, -4)]], rosette())
+}
+
+test "each layer follows every border in legs that end just where something meets them" (
+  seed: u64,
+) {
+  arrangement = Arrangement(crowd(seed), land_of(yard(seed)))
+  pieces = arrangement.edges[..arrangement.piece_count]
+  straight = pieces.filter(edge => edge.course is :straight(_))
+  for layer in 0..=arrangement.deepest {
+    met = Set.of(
+      pieces[straight.size..]
+        .filter(arc => arc.outer_depth <= layer < arc.inner_depth)
+        .flat_map(arc => [arc.from, arc.to])
+    )
+    legs = arrangement.legs
+      .filter(leg => leg.layers.from <= layer < leg.layers.to)
+      .map(leg => arrangement.edges[leg.edge])
+    firsts = straight.filter(edge => edge.from < arrangement.nodes.size or met.has(edge.from))
+    lasts = straight.filter(edge => edge.to < arrangement.nodes.size or met.has(edge.to))
+    expect legs.map(edge => (edge.from, edge.course, edge.inner_depth > layer))
+      == firsts.map(edge => (edge.from, edge.course, edge.inner_depth > layer))
+    expect legs.map(edge => edge.to) == lasts.map(edge => edge.to)
+  }
 }

@@ -8,24 +8,33 @@ import ./meeting { angle_doubt }
 pub type Cycle = List<Int>
 
 // Returns, for each depth from 1 up, the edges that bound the ground that's at least that deep.
-// Each list is in order. An edge of identical disks is in several.
+// A leg, or an edge of identical disks, can be in several.
 pub fn edges_by_depth(arrangement: Arrangement) -> List<List<Int>> {
-  var layers = List<List<Int>>()
+  var layers = List.filled(arrangement.deepest, List<Int>())
+  for leg in arrangement.legs {
+    end = min(leg.layers.to, arrangement.edges[leg.edge].inner_depth)
+    for layer in leg.layers.from..end { layers[layer].push(leg.edge) }
+  }
+
   for index, edge in arrangement.edges {
-    layers.grow_to(edge.inner_depth, [])
+    if edge.course is :straight(_) { continue }
     for layer in edge.outer_depth..edge.inner_depth { layers[layer].push(index) }
   }
 
   layers
 }
 
-// Returns, for each depth from 1 up to `deepest`, the edges that bound the land that's less deep.
-pub fn short_edges_by_depth(arrangement: Arrangement, deepest: Size) -> List<List<Int>> {
-  var layers = List.filled(deepest, List<Int>())
+// Returns, for each depth from 1 up to one past the deepest, the edges that bound the land that's
+// less deep.
+pub fn short_edges_by_depth(arrangement: Arrangement) -> List<List<Int>> {
+  var layers = List.filled(arrangement.deepest + 1, List<Int>())
+  for leg in arrangement.legs {
+    start = max(leg.layers.from, arrangement.edges[leg.edge].inner_depth)
+    for layer in start..leg.layers.to { layers[layer].push(leg.edge) }
+  }
+
   for index, edge in arrangement.edges {
-    // What's outside a border is never short, however deep the cover has to be.
-    end = if edge.course is :straight(_) { deepest } else { edge.outer_depth }
-    for layer in edge.inner_depth..end { layers[layer].push(index) }
+    for layer in edge.inner_depth..edge.outer_depth { layers[layer].push(index) }
   }
 
   layers

@@ -33,6 +33,20 @@ fn turn_along(arrangement: Arrangement, edge: Edge, watcher: fine.Point) -> Inte
   if turn.abs().compare(fine.pi) < 0 { turn } else { turn.sub(fine.tau.mul_int(turn.sign())) }
 }
 
+// Returns the vertex that an edge starts at, and any that it passes because it joins several
+// pieces.
+fn vertices_on(arrangement: Arrangement, edge: Edge) -> List<Int> {
+  if edge.course is not :straight(_) { return [edge.from] }
+  var found: List<Int> = [edge.from]
+  for piece in arrangement.edges[..arrangement.piece_count] {
+    if piece.course == edge.course and found.last() == piece.from and piece.to != edge.to {
+      found.push(piece.to)
+    }
+  }
+
+  found
+}
+
 // Tries the loop around each short patch on each vertex of the land that isn't on it.
 fn expect_true_enclosures(all: [Circle], polygons: [Polygon]) {
   arrangement = Arrangement(all, land_of(polygons))
@@ -40,13 +54,14 @@ fn expect_true_enclosures(all: [Circle], polygons: [Polygon]) {
   vertices = Set.of(on_land.map(edge => edge.from))
     .filter(vertex => arrangement.vertices[vertex].place is not :lone(_))
   var tracer = Tracer(arrangement)
-  for layer in short_edges_by_depth(arrangement, all.size + 1) {
+  for layer in short_edges_by_depth(arrangement) {
     for cycle in tracer.trace(arrangement, layer) {
       if area.enclosed(arrangement, cycle).area < 0.0 { continue }
       enclosure = Enclosure(arrangement, cycle)
       edges = cycle.map(edge => arrangement.edges[edge])
+      on_loop = edges.flat_map(edge => vertices_on(arrangement, edge))
       for vertex in vertices {
-        if edges.any(edge => edge.from == vertex) { continue }
+        if on_loop.has(vertex) { continue }
         watcher = seen_from(arrangement, origin, vertex)
         var turned = fine.of(0)
         for edge in edges { turned = turned.add(turn_along(arrangement, edge, watcher)) }

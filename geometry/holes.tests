@@ -8,7 +8,7 @@ import ./samples { circles }
 fn pairs(triples: [(Int, Int, Int)], polygons: [Polygon], depth: Int = 1) -> List<(F64, F64)> {
   arrangement = Arrangement(circles(triples), land_of(polygons))
   var tracer = Tracer(arrangement)
-  all = tracer.trace(arrangement, short_edges_by_depth(arrangement, triples.size + 1)[depth - 1])
+  all = tracer.trace(arrangement, short_edges_by_depth(arrangement)[depth - 1])
   var outers = all.filter(cycle => area.enclosed(arrangement, cycle).area > 0.0)
   if each(false, true) { outers.reverse() }
   holes = all.filter(cycle => area.enclosed(arrangement, cycle).area < 0.0)
