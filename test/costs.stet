@@ -43,7 +43,41 @@ fn check_drippers_and_stack() {
   expect_time("drippers", trial.time, fair)
 }
 
+fn check_verge() {
+  out: Polygon = List.filled_by(15_000, at => (2_000 * at, at % 2 * 100))
+  fence = out + out.reversed().map(((x, y)) => (x, 1_100 - y))
+  verge = Layout {
+    triples: List.filled_by(300_000, at => (100 * at, 7 * at % 20 * 55, 150)),
+    polygons: [fence]
+      + List.filled_by(3_000, at => box(10_000 * at + 50, 400, 10_000 * at + 250, 600)),
+  }
+
+  (east, north) = (verge.cover(), verge.swapped().cover())
+  for trial in [east, north] {
+    expect_area("verge", trial.plot_area, 29_878_000_000.0)
+    expect_area("verge", trial.coverage.area(), 18_700_160_085.9)
+  }
+
+  expect_time("verge", max(east.time, north.time), min(east.time, north.time))
+}
+
+fn check_posts() {
+  posts = List.filled_by(20_000, at => box(1_000 * at + 50, 400, 1_000 * at + 250, 600))
+  strip = Layout { triples: [], polygons: [box(0, 0, 20_000_000, 1_000)] + posts }
+  (east, north) = (strip.cover(), strip.swapped().cover())
+  for trial in [east, north] {
+    expect_area("posts", trial.plot_area, 19_200_000_000.0)
+    dry = trial.coverage.short_outline()
+    expect_count("posts", dry.count(ring => not ring.is_hole), 1)
+    expect_count("posts", dry.count(ring => ring.is_hole), 20_000)
+  }
+
+  expect_time("posts", max(east.time, north.time), min(east.time, north.time))
+}
+
 fn main() {
   check_beacons()
   check_drippers_and_stack()
+  check_posts()
+  check_verge()
 }

@@ -9,6 +9,14 @@ pub fn box(left: Int, bottom: Int, right: Int, top: Int) -> Polygon {
   [(left, bottom), (right, bottom), (right, top), (left, top)]
 }
 
+// Swaps x and y throughout.
+pub fn Layout.swapped(self) -> Layout {
+  Layout {
+    triples: @triples.map(((x, y, radius)) => (y, x, radius)),
+    polygons: @polygons.map(polygon => polygon.map(((x, y)) => (y, x))),
+  }
+}
+
 // A layout's coverage, and how long it took to make the plot and cover it.
 pub data Trial { coverage: PlotCoverage, plot_area: F64, time: Duration }
 
