@@ -39,7 +39,38 @@ fn check_heap(edit rng: Rng, is_over_all: Bool) {
   expect_time("a heap", both.time, first.time + second.time)
 }
 
+// A long, narrow plot that runs north, with a jagged fence, and posts and disks all along it.
+fn lane(edit rng: Rng) -> Layout {
+  (count, pitch, across) =
+    (3_000 + rng.below(3_000), 100 + rng.below(2_000), 100 + rng.below(2_000))
+  east: Polygon = List.filled_by(count, at => (across + rng.below(across), at * pitch))
+  west: Polygon = List.filled_by(count, at => (-rng.below(across), at * pitch))
+  posts = List.filled_by(rng.below(count), _ => {
+    (x, y) = (rng.below(across), rng.below(count * pitch))
+    box(x, y, x + 1 + rng.below(across), y + 1 + rng.below(pitch))
+  })
+
+  Layout {
+    triples: List.filled_by(
+      rng.below(10 * count),
+      _ => (rng.below(across), rng.below(count * pitch), 1 + rng.below(50)),
+    ),
+    polygons: [east + west.reversed()] + posts,
+  }
+}
+
+// A plot should take about as long whichever way it's turned.
+fn check_turns(name: Str, layout: Layout) {
+  upright = layout.cover()
+  for (a, b) in [(0, 1), (-1, 0), (0, -1), (20, 21), (-12, 5), (11, -60)] {
+    (trial, scale) = (layout.turned(a, b).cover(), F64(a * a + b * b))
+    expect_area(name, trial.coverage.area(), scale * upright.coverage.area())
+    expect_time("{name}, turned to ({a}, {b})", trial.time, upright.time)
+  }
+}
+
 fn main() {
   var rng = random.new(1)
   for round in 0..4 { check_heap(edit rng, round % 2 == 0) }
+  for _ in 0..3 { check_turns("a lane", lane(edit rng)) }
 }

@@ -17,6 +17,16 @@ pub fn Layout.swapped(self) -> Layout {
   }
 }
 
+// Turns the layout until its x axis heads along (a, b), and enlarges it by that step's length.
+pub fn Layout.turned(self, a: Int, b: Int) -> Layout {
+  length = (a * a + b * b).isqrt()
+  if length * length != a * a + b * b { panic("the step's length is a whole number") }
+  Layout {
+    triples: @triples.map(((x, y, radius)) => (a * x - b * y, b * x + a * y, length * radius)),
+    polygons: @polygons.map(polygon => polygon.map(((x, y)) => (a * x - b * y, b * x + a * y))),
+  }
+}
+
 // A layout's coverage, and how long it took to make the plot and cover it.
 pub data Trial { coverage: PlotCoverage, plot_area: F64, time: Duration }
 
