@@ -1,5 +1,6 @@
 // The ground inside a fence and outside every cut-out, and the parts of their sides that bound it.
 
+import arrays
 import big { Integer }
 import ./circle { Circle }
 import ./meeting { ExactPoint, Vector }
@@ -85,14 +86,17 @@ fn Probe.crossings(self, side: Side) -> Int {
   if rise != 0 and (rise > 0) == @is_left_of(side) { rise } else { 0 }
 }
 
-// Says whether the side makes the same crossing for every probe in these bounds.
-fn crosses_alike(side: Side, bounds: Bounds) -> Bool {
-  reach = side.bounds()
-  if bounds.high.y < reach.low.y or bounds.low.y > reach.high.y or bounds.low.x > reach.high.x {
-    return true
-  }
+// Returns a side's share of how much more the sides wind around `next` than around this probe. It's
+// 0 for a side that misses the rectangle between the two.
+fn Probe.winding_change(self, next: Probe, side: Side) -> Int {
+  // A side that's off to the right crosses just one of the rays if it has an end between them. The
+  // side on the other hand of that corner makes up for it, so such ends are left out of the count.
+  right = max(@corner.x, next.corner.x)
+  [at_start, at_end] = arrays.map([side.start, side.end], end => {
+    if end.x > right { Int(next.is_below(end)) - Int(@is_below(end)) } else { 0 }
+  })
 
-  reach.low.y < bounds.low.y and bounds.high.y < reach.high.y and not reaches_line(bounds, side)
+  next.crossings(side) - @crossings(side) - (at_end - at_start)
 }
 
 // Says which of these places are on the land.
@@ -101,15 +105,21 @@ pub fn Land.has_each(self, probes: [Probe]) -> List<Bool> {
 }
 
 // Counts how often the sides wind counterclockwise around each place. One ray can cross thousands
-// of sides of a jagged fence, so each side is counted for whole runs of probes at once.
+// of sides, so this hops from each place to one that's near it, and a side only counts toward the
+// hops that it comes near.
 fn windings(sides: [Side], probes: [Probe]) -> List<Int> {
   tree = Tree(probes.map(probe => Bounds { low: probe.corner, high: probe.corner }))
+  stops = tree.order.map(probe => probes[probe])
+  first = stops.first() else return []
   var changes = List.filled(probes.size, 0)
   for side in sides {
-    var before = 0
-    for start in tree.runs(bounds => crosses_alike(side, bounds)) {
-      crossings = probes[tree.order[start]].crossings(side)
-      changes[start] += crossings - replace(edit before, crossings)
+    changes[0] += first.crossings(side)
+    reach = side.bounds()
+    starts = tree.runs(bounds => not (bounds.overlaps(reach) and reaches_line(bounds, side)))
+    for start in starts[1..] {
+      (probe, next) = (stops[start - 1], stops[start])
+      hop = Side { start: probe.corner, end: next.corner }
+      if hop.bounds().overlaps(reach) { changes[start] += probe.winding_change(next, side) }
     }
   }
 

@@ -1,3 +1,4 @@
+import random
 import ./plots { Polygon, box, is_in_plot, land_of, yard }
 
 fn place_of(node: Node) -> Vector {
@@ -67,4 +68,17 @@ test "a probe finds the land, even from a corner or along a side" (seed: u64) {
   }
 
   expect land_of(polygons).has_each(probes) == wanted
+}
+
+test "hopping from probe to probe counts what each one's own ray does" (seed: u64) {
+  var rng = random.new(seed)
+  unit = each(1, 1 << 59)
+  sides = land_of(yard(seed).map(polygon => polygon.map(((x, y)) => (x * unit, y * unit)))).sides
+  probes = List.filled_by(rng.below(40), _ => {
+    corner = Corner { x: (rng.below(14) - 5) * unit, y: (rng.below(14) - 5) * unit }
+    ahead = sides[rng.below(sides.size)].step()
+    Probe { corner, ahead, aside: ahead.left() }
+  })
+
+  expect windings(sides, probes) == probes.map(probe => sides.sum(side => probe.crossings(side)))
 }

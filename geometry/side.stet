@@ -40,16 +40,17 @@ fn product(a: i128, b: i128) -> Integer {
   Integer.from_i128(a).mul(Integer.from_i128(b))
 }
 
-// Two products of numbers up to this size can be subtracted in an i128.
-const modest_limit = Int.max_value()
-
 // Returns 1 if the other step heads to the left of this one, -1 if it heads to the right, and 0 if
 // they're parallel.
-pub fn Step.turn_to(self, other: Step) -> Int {
+pub inline fn Step.turn_to(self, other: Step) -> Int {
   claim result == sign_of(@x * other.y - @y * other.x)
 
-  if @is_within(modest_limit) and other.is_within(modest_limit) {
-    return Int((@x * other.y - @y * other.x).sign())
+  if Int.of(@x) is some(x)
+      and Int.of(@y) is some(y)
+      and Int.of(other.x) is some(other_x)
+      and Int.of(other.y) is some(other_y) {
+    (left, right) = (i128(x) * other_y, i128(y) * other_x)
+    return Int(left > right) - Int(left < right)
   }
 
   @cross(other).sign()

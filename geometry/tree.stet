@@ -95,8 +95,10 @@ fn Branch.add_runs(self, start: Int, is_uniform: fn(Bounds) -> Bool, edit starts
 }
 
 pub fn reaches_line(bounds: Bounds, side: Side) -> Bool {
-  step = side.step()
   (low, high) = (bounds.low, bounds.high)
+  if side.start.x == side.end.x { return low.x <= side.start.x <= high.x }
+  if side.start.y == side.end.y { return low.y <= side.start.y <= high.y }
+  step = side.step()
   (left_x, right_x) = if step.y > 0 { (low.x, high.x) } else { (high.x, low.x) }
   (left_y, right_y) = if step.x > 0 { (high.y, low.y) } else { (low.y, high.y) }
   side.turn_to(Corner { x: left_x, y: left_y }) >= 0
