@@ -49,6 +49,27 @@ test "a tie" {
   expect coverage.left_out_area(1, minimum) == 4.0
 }
 
+test "a tie on a lawn whose sides a rim crosses" {
+  coverage = cover_plot([each((2, 5, 2), (0, 8, 1), (1, 6, 4))], [[(0, 0), (12, 0), (0, 9)]])
+  expect shapes(coverage.short_outline(2, 54.0)) == ["///"]
+  expect areas(coverage.short_outline(2, 54.0)) == ["54.000000"]
+  expect coverage.left_out_area(2, 54.0) == 0.0
+}
+
+test "either side of the allowance" {
+  coverage = cover_plot([], [box(0, 0, 10, 4), box(1, -1, 3, 5)])
+  expect areas(coverage.short_outline(minimum: 4.000_000_004)) == ["4.000000", "28.000000"]
+  expect coverage.left_out_area(minimum: 4.000_000_004) == 0.0
+  expect areas(coverage.short_outline(minimum: 4.000_000_012)) == ["28.000000"]
+  expect coverage.left_out_area(minimum: 4.000_000_012) == 4.0
+}
+
+test "a patch that's just two billionths short stays" {
+  coverage = cover_plot([], [box(0, 0, 2, 499_999_999)])
+  expect coverage.short_outline(minimum: 1e9).size == 1
+  expect coverage.short_outline(minimum: 1e9 + 1e-6) == []
+}
+
 test "a very small minimum" {
   n = 1_000_000_000_000
   coverage = cover_plot([(0, 0, n)], [box(0, 0, n, 1)])
