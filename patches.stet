@@ -27,6 +27,13 @@ fn kept(loops: [PlotLoop], areas: [F64], minimum: F64) -> List<PlotLoop> {
     areas[at] < minimum or any ring in result { identical(ring, loops[at]) }
   }
 
+  // A patch's true area can be a billionth more than was measured.
+  claim every at in 0..loops.size {
+    if minimum > 0.0 and areas[at] >= minimum * 0.999_999_999 {
+      any ring in result { identical(ring, loops[at]) }
+    }
+  }
+
   claim every ring in result {
     any at in 0..loops.size { not areas[at] < minimum and identical(ring, loops[at]) }
   }

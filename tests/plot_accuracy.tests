@@ -25,6 +25,15 @@ fn expect_shared_out(coverage: PlotCoverage, depth: Int) {
   }
 }
 
+// A lone patch's true area is that of all the short ground, so it has to stay at that minimum.
+fn expect_tie_stays(coverage: PlotCoverage, depth: Int, true_area: F64) {
+  loops = coverage.short_outline(depth)
+  if loops.count(ring => not ring.is_hole) != 1 { return }
+  minimum = true_area.nextafter(0.0)  // The model's own answer may have been rounded up.
+  expect coverage.short_outline(depth, minimum) == loops
+  expect coverage.left_out_area(depth, minimum) == 0.0
+}
+
 fn expect_accurate(all: [Circle], polygons: [Polygon]) {
   plot = plot_of(polygons)
   coverage = disks.cover_plot(labeled(all), plot)
@@ -34,11 +43,9 @@ fn expect_accurate(all: [Circle], polygons: [Polygon]) {
     covered = area(cells, cell => cell.disks.size >= depth)
     expect (depth <= coverage.max_depth()) == (covered > 0.0)
     expect_area(coverage.area(depth), coverage.outline(depth), covered)
-    expect_area(
-      coverage.short_area(depth),
-      coverage.short_outline(depth),
-      area(cells, cell => cell.disks.size < depth),
-    )
+    short = area(cells, cell => cell.disks.size < depth)
+    expect_area(coverage.short_area(depth), coverage.short_outline(depth), short)
+    expect_tie_stays(coverage, depth, short)
     expect is_close(coverage.area(depth) + coverage.short_area(depth), plot.area(), 1e-9)
     expect_shared_out(coverage, depth)
     for disk in 0..all.size {
