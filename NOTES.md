@@ -12,7 +12,7 @@ None.
 6. As the required depth rises, covered area never grows and short area never shrinks.
 7. A disk wholly inside another adds nothing to the union, but still counts toward deeper coverage.
 8. A disk's loss is what the area would shrink by if that disk alone were removed.
-9. Raising the minimum area of a short outline never brings a patch back.
+9. A patch whose true area is at least the minimum is never left out, and raising the minimum never brings a patch back.
 10. Programs that give no minimum build unchanged, and get the same answers as fast, as they did before there was one.
 
 ## Other rules
@@ -31,8 +31,8 @@ None.
 - A polygon may run in either direction, and may have a corner partway along a straight side. A corner that's repeated at once, or a last one that repeats the first, counts once.
 - A polygon is refused if it has fewer than three different corners, or if its sides cross, overlap or touch anywhere but where one ends and the next begins. The refusal names the fence if that's faulty, and otherwise the first faulty cut-out, even one that lies off the plot.
 - A patch is one connected piece of short ground. Its area is that of the loop around it, less its holes. A patch that lies in another's hole counts by itself, and neither adds to the other's area nor goes with it.
-- With a minimum, the short outline leaves out each patch whose area is less, along with its holes. The other loops come back as they do without one, in the same order. A hole is never left out for being small.
-- A patch whose measured area equals the minimum stays, with no allowance for rounding. For a patch with no holes that's exactly its loop's `area`, which can differ in its last digits from the true area, or from the short area when it's the only patch.
+- With a minimum, the short outline leaves out each patch whose measured area falls short of it by more than two billionths of it, along with its holes. The area that's left out follows the same rule. The other loops come back as they do without one, in the same order. A hole is never left out for being small.
+- The measured area of a patch with no holes is exactly its loop's `area`, which can differ in its last digits from the true area, or from the short area when it's the only patch.
 - A minimum that isn't above 0, or is NaN, leaves nothing out. An infinite one leaves everything out.
 - The area that's left out is exactly 0 if no patch is, and exactly the short area if they all are. It's never more than that.
 - The demo's report counts all the dry ground on its "Dry" line, and then lists only the patches of 0.5 m² or more.

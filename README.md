@@ -73,7 +73,7 @@ fn main() {
 | `coverage.area(depth = 1)`, `loss(label, depth = 1)`, `max_depth()` | As above, counting only ground in the plot. |
 | `coverage.outline(depth = 1)` | The boundary of the covered ground, as a list of `PlotLoop { pieces, area, is_hole }`. Each piece is `:arc(arc, direction)` or `:straight(start, end)`, and has `start()` and `end()`. |
 | `coverage.short_area(depth = 1)` | The area of the plot that fewer than `depth` disks cover. At depth 1 that's the dry ground, and beyond the deepest depth it's the whole plot. |
-| `coverage.short_outline(depth = 1, minimum = 0.0)` | The boundary of that ground, in the same form, without any patch whose area is less than `minimum`. |
+| `coverage.short_outline(depth = 1, minimum = 0.0)` | The boundary of that ground, in the same form, without any patch whose area falls short of `minimum` by more than two billionths of it. |
 | `coverage.left_out_area(depth = 1, minimum = 0.0)` | The total area of the patches that this leaves out. |
 
 A polygon is a list of `(x, y)` corners, which can be any Ints. It may run either way and be concave. A corner may lie along a straight side, and one that's repeated at once, or a last one that repeats the first, counts once. A polygon is refused if it has fewer than three different corners, or if its sides cross, overlap or touch anywhere but end to end. Cut-outs may touch or overlap each other and the fence. They don't block spray, and a disk's center may lie anywhere.
@@ -101,7 +101,7 @@ fn main() {
 
 A patch is one connected piece of short ground, and pieces that meet only at points are separate patches. Its area is that of the loop around it less its holes, and its holes stay or go with it. A patch that lies in another's hole counts by itself. The loops that stay are just as they are without a minimum.
 
-A patch stays if its measured area equals the minimum. That's accurate to a billionth, so one whose true area is closer than that to the minimum may go either way. A minimum that isn't above 0 leaves nothing out. You can try any number of minimums on one coverage, and its other answers don't change.
+Rounding can't tell a tie from a near miss, so there's an allowance: a patch is left out just when its measured area falls short of the minimum by more than two billionths of the minimum. Areas are accurate to a billionth, so a patch whose true area is at least the minimum always stays. A minimum that isn't above 0, or isn't a number, leaves nothing out, and an infinite one leaves everything out. You can try any number of minimums on one coverage, and its other answers don't change.
 
 ### The demo
 demo/main.stet reports on a lawn with a house, its sprinklers and its dry patches of 0.5 m² or more, and shows how to draw the loops as SVG. Build it with `stet build demo/main.stet -o tmp/demo`, and run `tmp/demo` or `tmp/demo svg > tmp/lawn.svg`.
@@ -131,7 +131,7 @@ About the answers:
 - Covered area is never negative, and never grows as the depth rises. On a plot, short area never shrinks as the depth rises, and both stay between 0 and the plot's area. The code sees to this itself: it caps them at the plot's area, evens out two depths that are out of order by up to three billionths, and panics at a larger gap.
 - Beyond the deepest depth, the covered area is 0 and the short area is the whole plot's.
 - Raising the minimum never brings a patch back. A minimum that isn't above 0 gives the same outline as none, and leaves out an area of exactly 0.
-- A minimum leaves out just the patches whose measured area is smaller. Only the last step is proved, which keeps or drops each loop by the area that it's given for its patch. Finding which patch a hole is in, and each patch's area, are only tested.
+- A minimum leaves out just the patches whose measured area is below 0.999999998 times it, so one that's measured up to a billionth too small stays. Only the last step is proved, which keeps or drops each loop by the area that it's given for its patch. Finding which patch a hole is in, and each patch's area, are only tested.
 - The area that's left out is never more than the short area, because it's capped there. That it's the right total is only tested.
 
 About the steps that lead to them:

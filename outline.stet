@@ -123,8 +123,8 @@ pub fn PlotCoverage.outline(self, depth: Depth = 1) -> List<PlotLoop> {
 }
 
 // Returns the loops around the plot's ground that's covered by fewer than `depth` disks, and around
-// its holes. Their arcs run clockwise. A patch whose area is less than `minimum` is left out, along
-// with its holes.
+// its holes. Their arcs run clockwise. A patch is left out, along with its holes, if its area falls
+// short of `minimum` by more than two billionths of it.
 pub fn PlotCoverage.short_outline(self, depth: Depth = 1, minimum: F64 = 0.0) -> List<PlotLoop> {
   boundaries = @short_boundaries_at(depth)
   loops = @covered.plot_loops(boundaries)

@@ -24,7 +24,7 @@ fn kept(loops: [PlotLoop], areas: [F64], minimum: F64) -> List<PlotLoop> {
   require areas.size == loops.size
 
   claim every at in 0..loops.size {
-    areas[at] < minimum or any ring in result { identical(ring, loops[at]) }
+    areas[at] < minimum * 0.999_999_998 or any ring in result { identical(ring, loops[at]) }
   }
 
   // A patch's true area can be a billionth more than was measured.
@@ -35,7 +35,9 @@ fn kept(loops: [PlotLoop], areas: [F64], minimum: F64) -> List<PlotLoop> {
   }
 
   claim every ring in result {
-    any at in 0..loops.size { not areas[at] < minimum and identical(ring, loops[at]) }
+    any at in 0..loops.size {
+      not areas[at] < minimum * 0.999_999_998 and identical(ring, loops[at])
+    }
   }
 
   var found = List<PlotLoop>()
@@ -46,7 +48,9 @@ fn kept(loops: [PlotLoop], areas: [F64], minimum: F64) -> List<PlotLoop> {
   found
 }
 
-fn is_left_out(area: F64, minimum: F64) -> Bool { area < minimum }
+// Rounding can't tell a tie from a near miss, so a patch may fall short by two billionths. The
+// minimum is multiplied, since subtracting from an infinite one would give NaN.
+fn is_left_out(area: F64, minimum: F64) -> Bool { area < minimum * 0.999_999_998 }
 
 // Returns, for each of one depth's boundaries, the area of the patch that it goes around or is a
 // hole in.
@@ -65,7 +69,7 @@ fn patch_areas(arrangement: Arrangement, boundaries: [Boundary]) -> List<F64> {
   var patches: List<List<Int>> = outers.map(at => [at])
   for hole, owner in owners { patches[owner].push(inners[hole]) }
 
-  // A patch with no holes has just the area that its loop shows, so that a tie is a tie.
+  // A patch with no holes has just the area that its loop shows.
   var areas = boundaries.map(boundary => boundary.measure.area)
   for patch in patches {
     if patch.size == 1 { continue }
@@ -86,6 +90,8 @@ pub proof fn raising_the_minimum_brings_nothing_back(
   require low <= high
 
   claim is_among(coverage.short_outline(depth, high), coverage.short_outline(depth, low))
+
+  prove low * 0.999_999_998 <= high * 0.999_999_998
 }
 
 spec fn is_among(loops: [PlotLoop], others: [PlotLoop]) -> Bool {

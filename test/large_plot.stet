@@ -88,7 +88,7 @@ fn check_minimums(name: Str, coverage: PlotCoverage) {
       kept = coverage.short_outline(depth, minimum)
       slowest = max(slowest, Clock.monotonic() - start)
       expect_area(name, area_of(kept) + coverage.left_out_area(depth, minimum), short)
-      if kept.any(ring => not ring.is_hole and ring.area < minimum) {
+      if kept.any(ring => not ring.is_hole and minimum - ring.area > 2e-9 * minimum) {
         panic("{name}: a patch under {minimum} was kept")
       }
     }

@@ -79,11 +79,12 @@ test "a very small minimum" {
   expect is_close(coverage.left_out_area(minimum: 1e-12), 1.666_666_667e-13, 1e-9)
 }
 
-test "a patch stays at just the area that its loop shows, and no higher" {
+test "a patch stays up to two billionths above the area that its loop shows, and no higher" {
   coverage = three_corners()
   ring = coverage.short_outline()[each(0..3)]
   expect coverage.short_outline(1, ring.area).has(ring)
-  expect not coverage.short_outline(1, ring.area.nextafter(F64.infinity())).has(ring)
+  expect coverage.short_outline(1, ring.area * (1.0 + 1.999_999e-9)).has(ring)
+  expect not coverage.short_outline(1, ring.area * (1.0 + 2.000_001e-9)).has(ring)
 }
 
 test "a small hole stays with its patch, and doesn't count toward its area" {

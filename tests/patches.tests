@@ -8,11 +8,15 @@ import ../geometry/samples { crowd }
 import ./helpers { cover_moved, is_close, labeled, plot_of, shapes, signed_area }
 import ./model
 
-// Returns rising minimums that are just either side of each area, and not too near any other.
+// A patch is left out if this is above 0.
+fn beyond_allowance(area: F64, minimum: F64) -> F64 { (minimum - area) - 2e-9 * minimum }
+
+// Returns rising minimums that are just either side of where each patch goes, and not too near
+// where any other does.
 fn minimums_around(areas: [F64]) -> List<F64> {
   areas
-    .flat_map(area => [area - 1e-8, area + 1e-8])
-    .filter(minimum => areas.all(area => (area - minimum).abs() > 1e-9))
+    .flat_map(area => [area + 2e-9 * area - 1e-8, area + 2e-9 * area + 1e-8])
+    .filter(minimum => areas.all(area => beyond_allowance(area, minimum).abs() > 1e-9))
     .sorted_by(minimum => minimum)
 }
 
@@ -26,12 +30,12 @@ fn expect_true_patches(all: [Circle], polygons: [Polygon]) {
     var before = coverage.short_outline(depth)
     for minimum in minimums_around(areas) {
       loops = coverage.short_outline(depth, minimum)
-      kept = areas.filter(area => area >= minimum)
+      kept = areas.filter(area => beyond_allowance(area, minimum) <= 0.0)
       expect loops.count(ring => not ring.is_hole) == kept.size
       expect (sum_of(loops, signed_area) - sum_of(kept, area => area)).abs() < 1e-9
       expect shapes(large.short_outline(depth, minimum * scale)) == shapes(loops)
 
-      left_out = sum_of(areas.filter(area => area < minimum), area => area)
+      left_out = sum_of(areas.filter(area => beyond_allowance(area, minimum) > 0.0), area => area)
       found = coverage.left_out_area(depth, minimum)
       expect (found - left_out).abs() < 1e-9 and (found == 0.0) == (kept.size == areas.size)
       expect (found == coverage.short_area(depth)) == kept.is_empty()
