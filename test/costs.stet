@@ -75,9 +75,33 @@ fn check_posts() {
   expect_time("posts", max(east.time, north.time), min(east.time, north.time))
 }
 
+fn check_slanting_paths() {
+  w = 1_000_000
+  upright = Layout {
+    triples: List.filled_by(90_000, at => (at / 300 * 3_200 + 1_710, at % 300 * 3_200 + 1_600, 30)),
+    polygons: [box(0, 0, w, w)] + List.filled_by(5_000, at => box(200 * at, 0, 200 * at + 20, w)),
+  }
+
+  path: Polygon = [(-w, 0), (40 - w, 0), (40, w), (0, w)]
+  slanting = Layout {
+    triples: upright.triples.map(((x, y, radius)) => (x + 110, y, radius)),
+    polygons: [box(0, 0, w, w)]
+      + List.filled_by(5_000, at => path.map(((x, y)) => (x + 400 * at, y))),
+  }
+
+  trial = slanting.cover()
+  sifting = trial.sift(1e6)
+  expect_area("slanting paths", trial.coverage.short_area(), 899_745_530_995.0)
+  expect_count("slanting paths", sifting.kept.count(ring => not ring.is_hole), 4_986)
+  expect_count("slanting paths", sifting.kept.count(ring => ring.is_hole), 90_000)
+  expect_area("slanting paths", sifting.left_out, 7_056_000.0)
+  expect_time("slanting paths", sifting.time, upright.cover().sift(1e6).time)
+}
+
 fn main() {
   check_beacons()
   check_drippers_and_stack()
   check_posts()
   check_verge()
+  check_slanting_paths()
 }

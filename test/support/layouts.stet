@@ -1,6 +1,6 @@
 // Large layouts, and a way to compare their times, for the scripts to share.
 
-import disks { Disk, Plot, PlotCoverage, Polygon }
+import disks { Disk, Plot, PlotCoverage, PlotLoop, Polygon }
 
 // Each disk is (x, y, radius). The first polygon is the fence.
 pub data Layout { triples: List<(Int, Int, Int)>, polygons: List<Polygon> }
@@ -40,6 +40,15 @@ pub fn Layout.cover(self) -> Trial {
   plot = Plot(@polygons[0], @polygons[1..])
   coverage = disks.cover_plot(all, plot)
   Trial { coverage, plot_area: plot.area(), time: Clock.monotonic() - start }
+}
+
+// What a minimum keeps and leaves out of the dry ground, and how long it took to get both.
+pub data Sifting { kept: List<PlotLoop>, left_out: F64, time: Duration }
+
+pub fn Trial.sift(self, minimum: F64) -> Sifting {
+  start = Clock.monotonic()
+  (kept, left_out) = (@coverage.short_outline(1, minimum), @coverage.left_out_area(1, minimum))
+  Sifting { kept, left_out, time: Clock.monotonic() - start }
 }
 
 // Machines differ, so a time is only compared with that of a job that should take about as long.
