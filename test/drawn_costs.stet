@@ -2,7 +2,7 @@
 
 import disks { Polygon }
 import random { Rng }
-import ./support/layouts { Layout, box, expect_area, expect_time }
+import ./support/layouts { Layout, box, expect_area, expect_count, expect_time }
 
 // The plots here are about this wide.
 const width = 1_000_000
@@ -59,12 +59,32 @@ fn lane(edit rng: Rng) -> Layout {
   }
 }
 
-// A plot should take about as long whichever way it's turned.
+// A field with many upright paths, and small disks between them. The paths wander a little as they
+// go. They cut the field into strips, or else stop short and leave it like a comb.
+fn rows(edit rng: Rng, is_comb: Bool) -> Layout {
+  (count, bends) = (1_000 + rng.below(1_000), rng.below(3))
+  (pitch, top) = (width / count, if is_comb { width - 100 } else { width })
+  west: Polygon = List.filled_by(bends + 2, at => (rng.below(5 * pitch), top * at / (bends + 1)))
+  path = west + west.reversed().map(((x, y)) => (x + 20, y))
+  Layout {
+    triples: scattered(edit rng, 20_000, 1 + rng.below(20)),
+    polygons: [box(0, 0, width, width)]
+      + List.filled_by(count, at => path.map(((x, y)) => (x + at * pitch, y))),
+  }
+}
+
+// A plot should take about as long whichever way it's turned, and so should a minimum.
 fn check_turns(name: Str, layout: Layout) {
   upright = layout.cover()
+  minimum = 0.000_7 * upright.plot_area
+  wanted = upright.sift(minimum)
   for (a, b) in [(0, 1), (-1, 0), (0, -1), (20, 21), (-12, 5), (11, -60)] {
     (trial, scale) = (layout.turned(a, b).cover(), F64(a * a + b * b))
+    found = trial.sift(scale * minimum)
     expect_area(name, trial.coverage.area(), scale * upright.coverage.area())
+    expect_area(name, found.left_out, scale * wanted.left_out)
+    expect_count(name, found.kept.size, wanted.kept.size)
+    expect_time("a minimum on {name}, turned to ({a}, {b})", found.time, wanted.time)
     expect_time("{name}, turned to ({a}, {b})", trial.time, upright.time)
   }
 }
@@ -73,4 +93,5 @@ fn main() {
   var rng = random.new(1)
   for round in 0..4 { check_heap(edit rng, round % 2 == 0) }
   for _ in 0..3 { check_turns("a lane", lane(edit rng)) }
+  for round in 0..4 { check_turns("rows", rows(edit rng, round % 2 == 0)) }
 }
