@@ -12,14 +12,11 @@ import ./land { Border, Land, Node, Probe }
 import ./meeting { Contact, ExactPoint, Meeting, Vector, angle_doubt, mirrored }
 import ./side { Bounds, Corner, Side, Step }
 import ./surd { Surd }
-import ./tree { Tree }
+import ./tree { Span, Tree }
 
 // A circle, and the indexes of the disks that it's the rim of. Identical disks share a rim.
 // `covered` has every edge that lies in its disk, including its own.
 pub data Rim { circle: Circle, disks: List<Int> = [], covered: List<Span> = [] }
-
-// The indexes from..to.
-pub data Span { from: Int, to: Int }
 
 // A point where edges end. However many rims pass through a point, it's one vertex. Its offset is
 // from the center of its `anchor`.

@@ -1,7 +1,8 @@
 // Circles with integer centers and radii, and how two of them lie.
 
 import big { Integer }
-import ./side { Corner }
+import ./side { Bounds, Corner }
+import ./surd { sign_of }
 
 pub type Radius = Int where it >= 0
 pub data Circle { x: Int, y: Int, radius: Radius }
@@ -72,6 +73,32 @@ pub spec fn true_relation(a: Circle, b: Circle) -> Relation {
 
 spec fn holds(circle: Circle, x: Int, y: Int) -> Bool {
   (x - circle.x) * (x - circle.x) + (y - circle.y) * (y - circle.y) <= circle.radius * circle.radius
+}
+
+// Says whether a rectangle has no point in the disk or on its rim.
+pub fn Circle.misses(self, bounds: Bounds) -> Bool {
+  (low, high) = (bounds.low, bounds.high)
+  @lie_at(
+    max(max(i128(low.x) - @x, i128(@x) - high.x), 0),
+    max(max(i128(low.y) - @y, i128(@y) - high.y), 0),
+  ) > 0
+}
+
+// Says whether all of a rectangle is in the disk, and off its rim.
+pub fn Circle.surrounds(self, bounds: Bounds) -> Bool {
+  (low, high) = (bounds.low, bounds.high)
+  @lie_at(max(i128(high.x) - @x, i128(@x) - low.x), max(i128(high.y) - @y, i128(@y) - low.y)) < 0
+}
+
+// Is a point that's this far from the center along each axis outside the disk (1), on its rim (0)
+// or inside it (-1)? It needs no big integers, however large the disk is.
+fn Circle.lie_at(self, dx: i128, dy: i128) -> Int {
+  require dx >= 0, dy >= 0
+
+  claim result == sign_of(dx * dx + dy * dy - @radius * @radius)
+
+  if dx > @radius or dy > @radius { return 1 }
+  Int((dx * dx + dy * dy - i128(@radius) * @radius).sign())
 }
 
 // Disks that share a point are never called apart.

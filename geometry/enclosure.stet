@@ -8,6 +8,7 @@ import ./circle { Circle }
 import ./cycles { Cycle }
 import ./side { Bounds, Corner, Side }
 import ./spot { Spot }
+import ./tree { reaches_line }
 
 pub type Enclosure { stretches: List<Stretch>, whole: Run }
 
@@ -86,6 +87,29 @@ fn run_of(stretches: [Stretch], from: Int, to: Int) -> Run {
 
 // Returns bounds that hold the cell of every spot on the loop or inside it.
 pub fn Enclosure.bounds(self) -> Bounds { @whole.bounds }
+
+// Says whether the loop may pass through any of these cells. If not, it holds all the spots in
+// them, or none.
+pub inline fn Enclosure.may_pass(self, cells: Bounds) -> Bool {
+  // It isn't worth a search if they reach right across the loop.
+  (low, high) = (@whole.bounds.low, @whole.bounds.high)
+  (cells.low.x <= low.x and high.x <= cells.high.x)
+    or (cells.low.y <= low.y and high.y <= cells.high.y)
+    or @run_may_pass(@whole, cells)
+}
+
+fn Enclosure.run_may_pass(self, run: Run, cells: Bounds) -> Bool {
+  if not run.bounds.overlaps(cells) { return false }
+  if run.contents is :halves(first, second) {
+    return @run_may_pass(first, cells) or @run_may_pass(second, cells)
+  }
+
+  ground = cells.with_fractions()
+  match @stretches[run.from].path {
+    :straight(side) => reaches_line(ground, side)
+    :arc(circle) => not circle.misses(ground) and not circle.surrounds(ground)
+  }
+}
 
 // The spot mustn't be on the loop.
 pub fn Enclosure.holds(self, spot: Spot) -> Bool { @crosses(@whole, spot) }

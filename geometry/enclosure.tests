@@ -1,4 +1,5 @@
 import big { Integer }
+import random
 import ./area
 import ./cycles { Tracer, short_edges_by_depth }
 import ./fine
@@ -92,4 +93,31 @@ test "that holds for an arc that goes nearly all the way around" {
     [box(-20, -20, 20, 20), [(2 * x, 4 * y), (10 * x, 30 * y), (11 * x, 30 * y)]]
       + around.map(((left, bottom)) => [(left, bottom), (left + 1, bottom), (left, bottom + 1)]),
   )
+}
+
+test "a loop holds all or none of the spots in cells that it doesn't pass" (seed: u64) {
+  // Enlarging the plot leaves room for many cells beside each arc and side.
+  var rng = random.new(seed)
+  unit = each(1, 7, 1 << 58)
+  arrangement = Arrangement(
+    crowd(seed)
+      .first_items(3)
+      .map(one => Circle { x: one.x * unit, y: one.y * unit, radius: one.radius * unit }),
+    land_of(yard(seed).map(polygon => polygon.map(((x, y)) => (x * unit, y * unit)))),
+  )
+
+  var tracer = Tracer(arrangement)
+  for cycle in tracer.trace(arrangement, short_edges_by_depth(arrangement)[0]) {
+    if area.enclosed(arrangement, cycle).area < 0.0 { continue }
+    enclosure = Enclosure(arrangement, cycle)
+    for stretch in enclosure.stretches { expect enclosure.may_pass(stretch.start.cell.bounds()) }
+    for _ in 0..100 {
+      (x, y) = (rng.below(12 * unit) - 4 * unit, rng.below(12 * unit) - 4 * unit)
+      corners =
+        List.filled_by(3, _ => Corner { x: x + rng.below(3 * unit), y: y + rng.below(3 * unit) })
+      cells = corners[0].bounds().union(corners[1].bounds()).union(corners[2].bounds())
+      held = corners.count(corner => enclosure.holds(Spot.at_corner(corner)))
+      expect held is 0 | 3 or enclosure.may_pass(cells)
+    }
+  }
 }

@@ -3,9 +3,8 @@
 import ./arrangement { Arrangement }
 import ./cycles { Cycle }
 import ./enclosure { Enclosure }
-import ./side { Bounds }
 import ./spot { Spot }
-import ./tree { Tree }
+import ./tree { Span, Tree }
 
 // A spot that shows where a hole is, and its vertex if it has one.
 data Sample { spot: Spot, vertex: Int? }
@@ -15,36 +14,41 @@ data Sample { spot: Spot, vertex: Int? }
 pub fn owners(arrangement: Arrangement, outers: [Cycle], holes: [Cycle]) -> List<Int> {
   if holes.is_empty() { return [] }
   samples = holes.map(hole => samples_of(arrangement, hole))
-  cells = samples.map(of_hole => of_hole[0].spot.cell)
-  tree = Tree(cells.map(cell => Bounds { low: cell, high: cell }))
+  tree = Tree(samples.map(of_hole => of_hole[0].spot.cell.bounds()))
+  held = outers.map(outer => holes_inside(arrangement, outer, samples, tree))
 
-  // A patch can lie in another's hole, and then both go around its own holes. If the inner one's
-  // bounds start further right, it's tried first and keeps them. If not, the areas could be too
-  // close to tell as well, but the inner one goes around fewer holes.
-  reaches = outers.map(outer => Enclosure(arrangement, outer).bounds())
-  order = List.filled_by(outers.size, index => index).sorted_by(index => reaches[index].low.x)
-  var found: List<Int?> = List.filled(holes.size, none), counts = List.filled(outers.size, 0)
-  for index in reverse order {
-    near = tree.within(reaches[index]).filter(hole => {
-      not (found[hole] is some(other) and reaches[other].low.x > reaches[index].low.x)
-    })
-
-    if near.is_empty() { continue }
-    enclosure = Enclosure(arrangement, outers[index])
-    vertices = Set.of(outers[index].map(edge => arrangement.edges[edge].from))
-    inside = near.filter(hole => {
-      off_loop = samples[hole].first_where(sample => not sample.is_among(vertices))
-      off_loop is some(sample) and enclosure.holds(sample.spot)
-    })
-
-    counts[index] = inside.size
-    for hole in inside {
-      if found[hole] is some(other) and counts[other] < inside.size { continue }
-      found[hole] = index
-    }
+  // A patch can lie in another's hole, and then both go around its own holes. Their areas could be
+  // too close to tell apart, but the inner one goes around fewer holes, so it has the last word.
+  counts = held.map(spans => spans.sum(span => span.to - span.from))
+  var in_order: List<Int?> = List.filled(holes.size, none)
+  for outer in List.filled_by(outers.size, index => index).sorted_by(index => -counts[index]) {
+    for span in held[outer] { in_order[span.from..span.to].fill(outer) }
   }
 
-  found.map(owner => owner else panic("every hole is in a patch"))
+  var found = List.filled(holes.size, 0)
+  for at, hole in tree.order {
+    found[hole] = in_order[at] else panic("every hole is in a patch")
+  }
+
+  found
+}
+
+// Returns the holes that a loop goes around, as spans of the tree's order. One hole stands for a
+// whole branch that the loop doesn't pass through.
+fn holes_inside(
+  arrangement: Arrangement,
+  outer: Cycle,
+  samples: [List<Sample>],
+  tree: Tree,
+) -> List<Span> {
+  enclosure = Enclosure(arrangement, outer)
+  near = tree.spans_within(enclosure.bounds(), cells => not enclosure.may_pass(cells))
+  if near.is_empty() { return [] }
+  vertices = Set.of(outer.map(edge => arrangement.edges[edge].from))
+  near.filter(span => {
+    off_loop = samples[tree.order[span.from]].first_where(sample => not sample.is_among(vertices))
+    off_loop is some(sample) and enclosure.holds(sample.spot)
+  })
 }
 
 // A loop that goes around a hole touches it once at most, or its patch would be in two pieces. So

@@ -108,7 +108,7 @@ pub fn Land.has_each(self, probes: [Probe]) -> List<Bool> {
 // of sides, so this hops from each place to one that's near it, and a side only counts toward the
 // hops that it comes near.
 fn windings(sides: [Side], probes: [Probe]) -> List<Int> {
-  tree = Tree(probes.map(probe => Bounds { low: probe.corner, high: probe.corner }))
+  tree = Tree(probes.map(probe => probe.corner.bounds()))
   stops = tree.order.map(probe => probes[probe])
   first = stops.first() else return []
   var changes = List.filled(probes.size, 0)

@@ -2,7 +2,8 @@
 // covered by exactly that many disks, and it's measured directly so that no large areas cancel.
 
 import ./area
-import ./arrangement { Arrangement, Span }
+import ./arrangement { Arrangement }
+import ./tree { Span }
 
 // Returns, for each depth from 1 up, the pieces that have ground of just that depth beside them.
 // Each list is in order.

@@ -71,15 +71,21 @@ pub fn Side.meets(self, other: Side) -> Bool {
 // An upright rectangle, with its edges.
 pub data Bounds { low: Corner, high: Corner }
 
-pub fn Side.bounds(self) -> Bounds {
-  Bounds { low: @start, high: @start }.union(Bounds { low: @end, high: @end })
-}
+pub fn Corner.bounds(self) -> Bounds { Bounds { low: self, high: self } }
+
+pub fn Side.bounds(self) -> Bounds { @start.bounds().union(@end.bounds()) }
 
 pub fn Bounds.union(self, other: Bounds) -> Bounds {
   Bounds {
     low: Corner { x: min(@low.x, other.low.x), y: min(@low.y, other.low.y) },
     high: Corner { x: max(@high.x, other.high.x), y: max(@high.y, other.high.y) },
   }
+}
+
+// Returns the bounds of every point that rounds down to within these. No point of the land is
+// beyond the Ints, so that part can be left out.
+pub fn Bounds.with_fractions(self) -> Bounds {
+  Bounds { low: @low, high: Corner { x: @high.x.saturating_add(1), y: @high.y.saturating_add(1) } }
 }
 
 pub fn Bounds.overlaps(self, other: Bounds) -> Bool {

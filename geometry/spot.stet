@@ -5,7 +5,7 @@ import big { Integer }
 import ./arrangement { Arrangement }
 import ./circle { Circle, relation, square }
 import ./meeting { ExactPoint }
-import ./side { Bounds, Corner, Side }
+import ./side { Corner, Side }
 import ./surd { Surd }
 import ./tree { reaches_line }
 
@@ -57,9 +57,7 @@ pub fn Spot.compare_y(self, other: Spot) -> Int {
 
 // Says whether the spot is left of a side's line, and not on it.
 pub fn Spot.is_left_of(self, side: Side) -> Bool {
-  // No spot is beyond the Ints, so that part of a square can be left out.
-  high = Corner { x: @cell.x.saturating_add(1), y: @cell.y.saturating_add(1) }
-  if not reaches_line(Bounds { low: @cell, high }, side) { return side.turn_to(@cell) > 0 }
+  if not reaches_line(@cell.bounds().with_fractions(), side) { return side.turn_to(@cell) > 0 }
   @seen_from(side.start).side_of(side.step()) > 0
 }
 

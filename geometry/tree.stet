@@ -54,15 +54,11 @@ fn middle_of(bounds: Bounds) -> Bounds {
 
 // Returns each shape whose bounds overlap `within` and reach the side's line.
 pub fn Tree.along(self, side: Side, within: Bounds) -> List<Int> {
-  @search(bounds => bounds.overlaps(within) and reaches_line(bounds, side))
-}
-
-// Returns each shape whose bounds overlap these.
-pub fn Tree.within(self, wanted: Bounds) -> List<Int> { @search(bounds => bounds.overlaps(wanted)) }
-
-fn Tree.search(self, is_reached: fn(Bounds) -> Bool) -> List<Int> {
   var found = List<Int>()
-  if @root is some(root) { root.search(is_reached, edit found) }
+  if @root is some(root) {
+    root.search(bounds => bounds.overlaps(within) and reaches_line(bounds, side), edit found)
+  }
+
   found
 }
 
@@ -91,6 +87,32 @@ fn Branch.add_runs(self, start: Int, is_uniform: fn(Bounds) -> Bool, edit starts
     second.add_runs(start + first.size, is_uniform, edit starts)
   } else {
     starts.push(start)
+  }
+}
+
+// The indexes from..to.
+pub data Span { from: Int, to: Int }
+
+// Returns those of the `runs` whose bounds overlap `wanted`.
+pub fn Tree.spans_within(self, wanted: Bounds, is_uniform: fn(Bounds) -> Bool) -> List<Span> {
+  var spans = List<Span>()
+  if @root is some(root) { root.add_spans(0, wanted, is_uniform, edit spans) }
+  spans
+}
+
+fn Branch.add_spans(
+  self,
+  from: Int,
+  wanted: Bounds,
+  is_uniform: fn(Bounds) -> Bool,
+  edit spans: List<Span>,
+) {
+  if not @bounds.overlaps(wanted) { return }
+  if @contents is :halves(first, second) and not is_uniform(@bounds) {
+    first.add_spans(from, wanted, is_uniform, edit spans)
+    second.add_spans(from + first.size, wanted, is_uniform, edit spans)
+  } else {
+    spans.push(Span { from, to: from + @size })
   }
 }
 
