@@ -4,6 +4,7 @@
 
 import math { pi }
 import ./arrangement { Arrangement, Edge }
+import ./band { Band, are_tangled }
 import ./circle { Circle }
 import ./cycles { Cycle }
 import ./side { Bounds, Corner, Side }
@@ -19,7 +20,7 @@ data Stretch { start: Spot, path: Path }
 type Path = arc(Circle) | straight(Side)
 
 // The stretches from..to, and the bounds of every cell that they pass through.
-data Run { from: Int, to: Int, bounds: Bounds, contents: Contents }
+data Run { from: Int, to: Int, bounds: Bounds, contents: Contents, band: Box<Band>? = none }
 type Contents = single | halves(Run, Run)
 
 // The cycle has to go around a patch of short ground, and not around a hole.
@@ -72,21 +73,42 @@ fn run_of(stretches: [Stretch], from: Int, to: Int) -> Run {
   decreases to - from
 
   if to - from == 1 {
-    ends = Side {
-      start: stretches[from].start.cell,
-      end: stretches[to % stretches.size].start.cell,
-    }
-
-    return Run { from, to, bounds: ends.bounds(), contents: :single }
+    return Run { from, to, bounds: cells_of(stretches, from), contents: :single }
   }
 
   middle = (from + to) / 2
-  (first, second) = (run_of(stretches, from, middle), run_of(stretches, middle, to))
+  var first = run_of(stretches, from, middle), second = run_of(stretches, middle, to)
+  if to - from >= band.fewest and are_tangled(first.bounds, second.bounds) {
+    first.add_band(stretches)
+    second.add_band(stretches)
+  }
+
   Run { from, to, bounds: first.bounds.union(second.bounds), contents: :halves(first, second) }
+}
+
+fn cells_of(stretches: [Stretch], at: Int) -> Bounds {
+  stretches[at].start.cell.bounds().union(stretches[(at + 1) % stretches.size].start.cell.bounds())
+}
+
+// A band that holds both ends of a straight stretch holds all of it, but an arc could bulge out.
+fn Run.add_band(edit self, stretches: [Stretch]) {
+  shapes = List.filled_by(@to - @from + 1, passed => {
+    at = (@from + passed) % stretches.size
+    is_arc = @from + passed < @to and stretches[at].path is :arc(_)
+    cells = if is_arc { cells_of(stretches, at) } else { stretches[at].start.cell.bounds() }
+    cells.with_fractions()
+  })
+
+  @band = Box.of(Band.around(shapes, @bounds))
 }
 
 // Returns bounds that hold the cell of every spot on the loop or inside it.
 pub fn Enclosure.bounds(self) -> Bounds { @whole.bounds }
+
+// Returns 1 if some cells are left of the run's band, -1 if they're right of it, and otherwise 0.
+fn Run.hand_of(self, cells: Bounds) -> Int {
+  if @band is some(around) { around.hand_of(cells.with_fractions()) } else { 0 }
+}
 
 // Says whether the loop may pass through any of these cells. If not, it holds all the spots in
 // them, or none.
@@ -99,7 +121,7 @@ pub inline fn Enclosure.may_pass(self, cells: Bounds) -> Bool {
 }
 
 fn Enclosure.run_may_pass(self, run: Run, cells: Bounds) -> Bool {
-  if not run.bounds.overlaps(cells) { return false }
+  if not run.bounds.overlaps(cells) or run.hand_of(cells) != 0 { return false }
   if run.contents is :halves(first, second) {
     return @run_may_pass(first, cells) or @run_may_pass(second, cells)
   }
@@ -119,14 +141,16 @@ pub fn Enclosure.holds(self, spot: Spot) -> Bool { @crosses(@whole, spot) }
 fn Enclosure.crosses(self, run: Run, spot: Spot) -> Bool {
   (low, high, cell) = (run.bounds.low, run.bounds.high, spot.cell)
   if cell.y < low.y or cell.y > high.y or cell.x > high.x { return false }
-  if cell.x >= low.x and run.contents is :halves(first, second) {
+  hand = if cell.x < low.x { 1 } else { run.hand_of(cell.bounds()) }
+  if hand < 0 { return false }
+  if hand == 0 and run.contents is :halves(first, second) {
     return @crosses(first, spot) != @crosses(second, spot)
   }
 
   starts_above = @stretches[run.from].start.compare_y(spot) > 0
   ends_above = @stretches[run.to % @stretches.size].start.compare_y(spot) > 0
   if starts_above == ends_above { return false }
-  cell.x < low.x or @stretches[run.from].passes_right_of(spot, ends_above)
+  hand > 0 or @stretches[run.from].passes_right_of(spot, ends_above)
 }
 
 // The stretch has to have one end above the ray, and one below it.

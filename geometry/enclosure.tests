@@ -95,15 +95,25 @@ test "that holds for an arc that goes nearly all the way around" {
   )
 }
 
-test "a loop holds all or none of the spots in cells that it doesn't pass" (seed: u64) {
+// Tries every stretch, with no help from bounds or bands.
+fn plainly_holds(enclosure: Enclosure, spot: Spot) -> Bool {
+  var is_held = false
+  for at, stretch in enclosure.stretches {
+    ends_above = enclosure.stretches[(at + 1) % enclosure.stretches.size].start.compare_y(spot) > 0
+    is_level = (stretch.start.compare_y(spot) > 0) != ends_above
+    if is_level and stretch.passes_right_of(spot, ends_above) { is_held = not is_held }
+  }
+
+  is_held
+}
+
+// The cells that are tried are within about `reach` of the origin.
+fn expect_sound_shortcuts(edit rng: random.Rng, all: [Circle], polygons: [Polygon], reach: Int) {
   // Enlarging the plot leaves room for many cells beside each arc and side.
-  var rng = random.new(seed)
-  unit = each(1, 7, 1 << 58)
+  unit = each(1, 7, 1 << 55)
   arrangement = Arrangement(
-    crowd(seed)
-      .first_items(3)
-      .map(one => Circle { x: one.x * unit, y: one.y * unit, radius: one.radius * unit }),
-    land_of(yard(seed).map(polygon => polygon.map(((x, y)) => (x * unit, y * unit)))),
+    all.map(one => Circle { x: one.x * unit, y: one.y * unit, radius: one.radius * unit }),
+    land_of(polygons.map(polygon => polygon.map(((x, y)) => (x * unit, y * unit)))),
   )
 
   var tracer = Tracer(arrangement)
@@ -112,12 +122,30 @@ test "a loop holds all or none of the spots in cells that it doesn't pass" (seed
     enclosure = Enclosure(arrangement, cycle)
     for stretch in enclosure.stretches { expect enclosure.may_pass(stretch.start.cell.bounds()) }
     for _ in 0..100 {
-      (x, y) = (rng.below(12 * unit) - 4 * unit, rng.below(12 * unit) - 4 * unit)
+      (x, y) =
+        (rng.below(2 * reach * unit) - reach * unit, rng.below(2 * reach * unit) - reach * unit)
       corners =
-        List.filled_by(3, _ => Corner { x: x + rng.below(3 * unit), y: y + rng.below(3 * unit) })
-      cells = corners[0].bounds().union(corners[1].bounds()).union(corners[2].bounds())
-      held = corners.count(corner => enclosure.holds(Spot.at_corner(corner)))
-      expect held is 0 | 3 or enclosure.may_pass(cells)
+        List.filled_by(2, _ => Corner { x: x + rng.below(3 * unit), y: y + rng.below(3 * unit) })
+      held = corners.map(corner => plainly_holds(enclosure, Spot.at_corner(corner)))
+      expect corners.map(corner => enclosure.holds(Spot.at_corner(corner))) == held
+      expect held[0] == held[1]
+        or enclosure.may_pass(corners[0].bounds().union(corners[1].bounds()))
     }
   }
+}
+
+test "a loop passes between any spot that it holds and any that it doesn't" (seed: u64) {
+  var rng = random.new(seed)
+  expect_sound_shortcuts(edit rng, crowd(seed).first_items(3), yard(seed), 7)
+}
+
+test "that holds for a comb whose slanting teeth get bands, and have disks on them" (seed: u64) {
+  var rng = random.new(seed)
+  lean = rng.below(61) - 30
+  tooth: Polygon = [(-lean, -60), (1 - lean, -60), (lean, 50)]
+  teeth = List.filled_by(10, at => tooth.map(((x, y)) => (x + 5 * at - 25, y)))
+  all = circles(
+    List.filled_by(rng.below(4), _ => (rng.below(80) - 40, rng.below(80) - 40, 1 + rng.below(12)))
+  )
+  expect_sound_shortcuts(edit rng, all, [box(-60, -60, 60, 60)] + teeth, 60)
 }

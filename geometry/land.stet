@@ -52,7 +52,7 @@ pub fn Land.new(fence: [Side], cut_outs: [List<Side>]) -> Land {
     for side in reverse cut_out { sides.push(Side { start: side.end, end: side.start }) }
   }
 
-  tree = Tree(sides.map(side => side.bounds()))
+  tree = Tree.of_sides(sides)
   starts =
     sides.map(side => Probe { corner: side.start, ahead: side.step(), aside: side.step().left() })
   start_windings = windings(sides, starts)

@@ -28,7 +28,7 @@ fn is_clockwise(corners: [Corner]) -> Bool {
 }
 
 fn is_simple(sides: [Side]) -> Bool {
-  tree = Tree(sides.map(side => side.bounds()))
+  tree = Tree.of_sides(sides)
   for at, side in sides {
     next = (at + 1) % sides.size
     if doubles_back(side, sides[next]) { return false }

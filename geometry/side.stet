@@ -82,6 +82,10 @@ pub fn Bounds.union(self, other: Bounds) -> Bounds {
   }
 }
 
+pub fn Bounds.middle(self) -> Corner {
+  Corner { x: @low.x / 2 + @high.x / 2, y: @low.y / 2 + @high.y / 2 }
+}
+
 // Returns the bounds of every point that rounds down to within these. No point of the land is
 // beyond the Ints, so that part can be left out.
 pub fn Bounds.with_fractions(self) -> Bounds {

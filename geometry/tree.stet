@@ -1,12 +1,13 @@
 // Finds the shapes that a side may meet, without trying them all. The grid can't do that, since a
 // side can be long and thin. So this is a tree of rectangles, each of which holds two smaller ones.
 
+import ./band { Band, are_tangled }
 import ./side { Bounds, Corner, Side }
 
 // `order` has the shapes' indexes, with those of each branch together.
 pub type Tree { root: Branch?, pub readonly order: List<Int> }
 
-data Branch { bounds: Bounds, size: Int, contents: Contents }
+data Branch { bounds: Bounds, size: Int, contents: Contents, band: Box<Band>? = none }
 type Contents = shape(Int) | halves(Branch, Branch)
 
 // Each shape is known by the index of its bounds.
@@ -25,11 +26,11 @@ fn branch_of(shapes: [Bounds], edit indexes: [Int]) -> Branch {
   }
 
   // The shapes are halved across the way that their middles are most spread out.
-  var middles = middle_of(shapes[indexes[0]])
-  for index in indexes { middles = middles.union(middle_of(shapes[index])) }
+  var middles = shapes[indexes[0]].middle().bounds()
+  for index in indexes { middles = middles.union(shapes[index].middle().bounds()) }
   spread = middles.low.to(middles.high)
   indexes.sort_by_int(index => {
-    middle = middle_of(shapes[index]).low
+    middle = shapes[index].middle()
     if spread.x >= spread.y { middle.x } else { middle.y }
   })
 
@@ -43,32 +44,47 @@ fn branch_of(shapes: [Bounds], edit indexes: [Int]) -> Branch {
   }
 }
 
-fn middle_of(bounds: Bounds) -> Bounds {
-  middle = Corner {
-    x: bounds.low.x / 2 + bounds.high.x / 2,
-    y: bounds.low.y / 2 + bounds.high.y / 2,
-  }
-
-  Bounds { low: middle, high: middle }
+// Makes a tree whose searches can also pass over sides that only their bounds would suggest.
+pub fn Tree.of_sides(sides: [Side]) -> Tree {
+  var tree = Tree(sides.map(side => side.bounds()))
+  ends = tree.order.flat_map(index => [sides[index].start.bounds(), sides[index].end.bounds()])
+  if edit tree.root is some(root) { root.add_bands(ends) }
+  tree
 }
 
-// Returns each shape whose bounds overlap `within` and reach the side's line.
+// `ends` has both ends of each of the branch's sides.
+fn Branch.add_bands(edit self, ends: [Bounds]) {
+  decreases ends.size
+
+  if @size >= band.fewest and edit @contents is :halves(first, second) {
+    (first_ends, second_ends) = (ends[..2 * first.size], ends[2 * first.size..])
+    if first_ends.is_empty() or second_ends.is_empty() { panic("each half has a side") }
+    if are_tangled(first.bounds, second.bounds) {
+      first.band = Box.of(Band.around(first_ends, first.bounds))
+      second.band = Box.of(Band.around(second_ends, second.bounds))
+    }
+
+    first.add_bands(first_ends)
+    second.add_bands(second_ends)
+  }
+}
+
+// Returns each shape whose bounds overlap `within` and reach the side's line. A tree `of_sides`
+// may leave out those that the side doesn't meet.
 pub fn Tree.along(self, side: Side, within: Bounds) -> List<Int> {
   var found = List<Int>()
-  if @root is some(root) {
-    root.search(bounds => bounds.overlaps(within) and reaches_line(bounds, side), edit found)
-  }
-
+  if @root is some(root) { root.search(side, within, edit found) }
   found
 }
 
-fn Branch.search(self, is_reached: fn(Bounds) -> Bool, edit found: List<Int>) {
-  if not is_reached(@bounds) { return }
+fn Branch.search(self, side: Side, within: Bounds, edit found: List<Int>) {
+  if not @bounds.overlaps(within) or not reaches_line(@bounds, side) { return }
+  if @band is some(around) and around.misses(side) { return }
   match @contents {
     :shape(index) => found.push(index)
     :halves(first, second) => {
-      first.search(is_reached, edit found)
-      second.search(is_reached, edit found)
+      first.search(side, within, edit found)
+      second.search(side, within, edit found)
     }
   }
 }

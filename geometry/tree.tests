@@ -29,3 +29,23 @@ test "a side or a rectangle finds just the rectangles that it shares a point wit
       == indexes.filter(index => sides[index].bounds().overlaps(side.bounds()))
   }
 }
+
+test "a tree of long, slanting sides finds every side that another meets, once" (seed: u64) {
+  var rng = random.new(seed)
+  (unit, run, rise) = (each(1, 1_000, (1 << 57) - 1), rng.below(81) - 40, rng.below(41))
+  sides = List.filled_by(16 + rng.below(50), _ => {
+    (x, y) = (rng.below(41) - 20, rng.below(41) - 20)
+    Side {
+      start: Corner { x: (x - run) * unit, y: (y - rise) * unit },
+      end: Corner { x: (x + run + rng.below(5)) * unit, y: (y + rise + rng.below(5)) * unit },
+    }
+  })
+
+  tree = Tree.of_sides(sides)
+  for side in sides {
+    found = tree.along(side, side.bounds())
+    for index, other in sides {
+      expect found.count(one => one == index) == 1 or not side.meets(other)
+    }
+  }
+}

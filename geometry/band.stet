@@ -1,0 +1,56 @@
+// The ground between two parallel lines. It fits around long, slanting sides, which their upright
+// bounds don't.
+
+import ./side { Bounds, Side }
+
+// The lines head along (run, rise), which is upward. `least` and `most` are their levels.
+pub type Band { run: Int, rise: Int, least: i128, most: i128 }
+
+// Fewer sides than this are quicker to try than to put bands around.
+pub const fewest = 16
+
+// Says whether two rectangles overlap so much that it takes bands to tell their contents apart.
+pub fn are_tangled(a: Bounds, b: Bounds) -> Bool {
+  a.overlaps(b.middle().bounds()) and b.overlaps(a.middle().bounds())
+}
+
+// Returns a band around all of these, which runs along a diagonal of their joint bounds.
+pub fn Band.around(shapes: [Bounds], joint: Bounds) -> Band {
+  // An eighth of the diagonal is short enough that no level overflows.
+  diagonal = joint.low.to(joint.high)
+  (run, rise) = (Int(diagonal.x / 8), Int(diagonal.y / 8) + 1)
+  (a, b) = (fitted(shapes, run, rise), fitted(shapes, -run, rise))
+  if a.most - a.least <= b.most - b.least { a } else { b }
+}
+
+fn fitted(shapes: [Bounds], run: Int, rise: Int) -> Band {
+  var band = Band.along(shapes[0], run, rise)
+  for shape in shapes[1..] {
+    own = Band.along(shape, run, rise)
+    band.least = min(band.least, own.least)
+    band.most = max(band.most, own.most)
+  }
+
+  band
+}
+
+// A point's level is run * y - rise * x, so it grows toward the left.
+fn Band.along(bounds: Bounds, run: Int, rise: Int) -> Band {
+  (a, b) = (i128(run) * bounds.low.y, i128(run) * bounds.high.y)
+  Band {
+    run,
+    rise,
+    least: min(a, b) - i128(rise) * bounds.high.x,
+    most: max(a, b) - i128(rise) * bounds.low.x,
+  }
+}
+
+// Returns 1 if all of a rectangle is left of the band, -1 if it's all right of it, and otherwise 0.
+pub fn Band.hand_of(self, bounds: Bounds) -> Int {
+  own = Band.along(bounds, @run, @rise)
+  Int(own.least > @most) - Int(own.most < @least)
+}
+
+pub fn Band.misses(self, side: Side) -> Bool {
+  @hand_of(side.start.bounds()) * @hand_of(side.end.bounds()) > 0
+}
