@@ -1,8 +1,8 @@
 // Large plots with known answers. Each has to take about as long as a plainer one of its size.
 
 import disks { Polygon }
-import math { sum_of }
-import ./support/layouts { Layout, box, expect_area, expect_count, expect_time }
+import math { sum_of, tau }
+import ./support/layouts { Layout, box, expect_area, expect_count, expect_time, polar }
 
 // A field with 200 paths, which end at y = top.
 fn field(top: Int = 9_900) -> List<Polygon> {
@@ -98,10 +98,34 @@ fn check_slanting_paths() {
   expect_time("slanting paths", sifting.time, upright.cover().sift(1e6).time)
 }
 
+fn transmitters(distance: Int) -> Layout {
+  fence =
+    List.filled_by(10_000, at => polar(500_000 - 7_919 * at % 10_000, tau * F64(at) / 10_000.0))
+  triples: List<(Int, Int, Int)> = List.filled_by(1_000, at => {
+    (x, y) = polar(distance, F64(at + 1))
+    (x, y, distance - 499_000 + 1_000 * (at + 1))
+  })
+
+  Layout { triples, polygons: [fence] }
+}
+
+fn check_transmitters() {
+  (near, far) = (transmitters(1_000_000).cover(), transmitters(10_000_000_000).cover())
+  for trial in [near, far] {
+    expect_area("transmitters", trial.plot_area, 769_770_556_260.0)
+    expect_area("transmitters", trial.coverage.short_area(), 0.0)
+  }
+
+  expect_count("transmitters", near.coverage.max_depth(), 506)
+  expect_count("transmitters", far.coverage.max_depth(), 510)
+  expect_time("transmitters", far.time, near.time)
+}
+
 fn main() {
   check_beacons()
   check_drippers_and_stack()
   check_posts()
   check_verge()
   check_slanting_paths()
+  check_transmitters()
 }

@@ -9,6 +9,15 @@ pub fn box(left: Int, bottom: Int, right: Int, top: Int) -> Polygon {
   [(left, bottom), (right, bottom), (right, top), (left, top)]
 }
 
+// Returns the whole point that's nearest to this distance from the origin, at this angle.
+pub fn polar(distance: Int, angle: F64) -> (Int, Int) {
+  parts = [angle.cos(), angle.sin()].map(part => {
+    (F64(distance) * part).round().to_int() else panic("it's finite")
+  })
+
+  (parts[0], parts[1])
+}
+
 // Swaps x and y throughout.
 pub fn Layout.swapped(self) -> Layout {
   Layout {
