@@ -1,8 +1,9 @@
 // Draws large plots of many shapes, and changes each in a way that should add little to its time.
 
 import disks { Polygon }
+import math { tau }
 import random { Rng }
-import ./support/layouts { Layout, box, expect_area, expect_count, expect_time }
+import ./support/layouts { Layout, box, expect_area, expect_count, expect_time, polar }
 
 // The plots here are about this wide.
 const width = 1_000_000
@@ -89,9 +90,47 @@ fn check_turns(name: Str, layout: Layout) {
   }
 }
 
+// Rims that cross a plot should take about as long however far off their centers are.
+fn check_distances(edit rng: Rng, name: Str, polygons: List<Polygon>) {
+  rims =
+    List.filled_by(200 + rng.below(200), _ => (tau * rng.float(), rng.below(width) - width / 2))
+  var fair: Duration? = none
+  for bits in [21, 27 + rng.below(10), 37 + rng.below(20), 62] {
+    triples: List<(Int, Int, Int)> = rims.map(((angle, beyond)) => {
+      (x, y) = polar(1 << bits, angle)
+      (x + width / 2, y + width / 2, (1 << bits) + beyond)
+    })
+
+    time = Layout { triples, polygons }.cover().time
+    if fair is some(nearest) {
+      expect_time("{name}, from 2^{bits} away", time, nearest)
+    } else {
+      fair = time
+    }
+  }
+}
+
+// A round fence with thousands of jagged sides.
+fn surveyed(edit rng: Rng) -> Polygon {
+  (count, roughness) = (3_000 + rng.below(5_000), 1 + rng.below(width / 50))
+  List.filled_by(count, at => {
+    (x, y) = polar(width / 2 - rng.below(roughness), tau * F64(at) / F64(count))
+    (x + width / 2, y + width / 2)
+  })
+}
+
+// A square field that two sets of paths cut into beds.
+fn beds(edit rng: Rng) -> List<Polygon> {
+  across = Layout { triples: [], polygons: field(edit rng, 30) }.swapped()
+  field(edit rng, 30) + across.polygons[1..]
+}
+
 fn main() {
   var rng = random.new(1)
   for round in 0..4 { check_heap(edit rng, round % 2 == 0) }
   for _ in 0..3 { check_turns("a lane", lane(edit rng)) }
   for round in 0..4 { check_turns("rows", rows(edit rng, round % 2 == 0)) }
+  check_distances(edit rng, "paths", field(edit rng, 100))
+  check_distances(edit rng, "a survey", [surveyed(edit rng)])
+  check_distances(edit rng, "beds", beds(edit rng))
 }
