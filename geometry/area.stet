@@ -4,9 +4,10 @@
 import math { exact_sum, sum_of }
 import ./arrangement { Arrangement, Edge }
 import ./meeting { Vector }
+import ./pin { Pin }
 import ./precise
 
-// An area is measured again in big integers if floats could be off by more than this much of it.
+// An area is measured again, more closely, if floats could be off by more than this much of it.
 pub const tolerance = 1e-9
 
 // The most that one float operation rounds by, as a part of its result.
@@ -23,8 +24,21 @@ fn Measure.is_good(self) -> Bool { @error < tolerance * @area.abs() }
 pub fn enclosed(arrangement: Arrangement, forward: [Int], backward: [Int] = []) -> Measure {
   // Measuring from a vertex keeps the terms small, wherever the disks are.
   first = forward.first() else backward.first() else return Measure { area: 0.0, error: 0.0 }
-  rough = estimate(arrangement, arrangement.edges[first].from, forward, backward)
-  if rough.is_good() { return rough }
+  origin = arrangement.edges[first].from
+  rough = estimate(arrangement, origin, forward, backward)
+  if rough.is_good() { rough } else { measure_again(arrangement, origin, forward, backward) }
+}
+
+// Pins are enough if it was only the size of the disks that spoiled a measure, and cost far less
+// than measuring every edge in big integers.
+fn measure_again(
+  arrangement: Arrangement,
+  origin: Int,
+  forward: [Int],
+  backward: [Int],
+) -> Measure {
+  closer = pinned_estimate(arrangement, origin, forward, backward)
+  if closer.is_good() { return closer }
   area = precise.enclosed(arrangement, forward, backward)
   Measure { area, error: 2.0 * rounding * area.abs() }
 }
@@ -35,17 +49,44 @@ pub fn total(arrangement: Arrangement, layer: [Int], parts: [Measure]) -> F64 {
   if layer.is_empty() { return 0.0 }
   area = exact_sum(parts.map(part => part.area))
   sum = Measure { area, error: sum_of(parts, part => part.error) + rounding * area.abs() }
-  if sum.is_good() { area } else { precise.enclosed(arrangement, layer) }
+  if sum.is_good() {
+    area
+  } else {
+    measure_again(arrangement, arrangement.edges[layer[0]].from, layer, []).area
+  }
 }
 
 // Measures a closed boundary in floats.
 fn estimate(arrangement: Arrangement, origin: Int, forward: [Int], backward: [Int]) -> Measure {
+  add_up(forward, backward, edge => swept_from(arrangement, origin, arrangement.edges[edge]))
+}
+
+// Does the same from pins, which are as accurate as vertices on a rim of radius 1.
+fn pinned_estimate(
+  arrangement: Arrangement,
+  origin: Int,
+  forward: [Int],
+  backward: [Int],
+) -> Measure {
+  home = Pin(arrangement, origin)
+  var reached = origin, end = home
+  add_up(forward, backward, index => {
+    edge = arrangement.edges[index]
+    start = if edge.from == reached { end } else { Pin(arrangement, edge.from) }
+    end = if edge.to == origin { home } else { Pin(arrangement, edge.to) }
+    reached = edge.to
+    swept(arrangement, edge, home.to(start), start.to(end), 2.0, 1.0)
+  })
+}
+
+// `term_of` returns an edge's part of the area, and its part of the error.
+fn add_up(forward: [Int], backward: [Int], term_of: fn(Int) -> (F64, F64)) -> Measure {
   // What each addition rounds away is kept in `lost`. Otherwise the error would grow with the
   // number of edges, and a long ring of ordinary disks would need big integers.
   var area = 0.0, lost = 0.0, error = 0.0
   for (edges, direction) in [(forward, 1.0), (backward, -1.0)] {
     for index in edges {
-      (term, term_error) = swept_from(arrangement, origin, arrangement.edges[index])
+      (term, term_error) = term_of(index)
       (sum, rest) = split_sum(area, direction * term)
       area = sum
       lost += rest
@@ -68,6 +109,19 @@ fn split_sum(a: F64, b: F64) -> (F64, F64) {
 fn swept_from(arrangement: Arrangement, origin: Int, edge: Edge) -> (F64, F64) {
   lever = between(arrangement, origin, edge.from)
   chord = between(arrangement, edge.from, edge.to)
+  reach = offset_size(arrangement, edge.from) + offset_size(arrangement, edge.to)
+  swept(arrangement, edge, lever, chord, reach, offset_size(arrangement, origin))
+}
+
+// `reach` adds up the radii that the edge's ends are placed by, and `origin_reach` is the origin's.
+inline fn swept(
+  arrangement: Arrangement,
+  edge: Edge,
+  lever: Vector,
+  chord: Vector,
+  reach: F64,
+  origin_reach: F64,
+) -> (F64, F64) {
   length = chord.length()
   segment = match edge.course {
     :counterclockwise(rim) => segment_of(edge, F64(arrangement.rims[rim].circle.radius), length)
@@ -77,8 +131,7 @@ fn swept_from(arrangement: Arrangement, origin: Int, edge: Edge) -> (F64, F64) {
 
   // A misplaced vertex is misplaced alike for both its edges, so it only moves the area by a strip
   // along them. It's the rounding of the chord itself that grows with the lever.
-  reach = offset_size(arrangement, edge.from) + offset_size(arrangement, edge.to)
-  drift = 16.0 * rounding * (reach + offset_size(arrangement, origin))
+  drift = 16.0 * rounding * (reach + origin_reach)
   lever_error = lever.length() * rounding * (reach + 4.0 * length)
   error = drift * (length + drift) + lever_error + 512.0 * rounding * segment.abs()
   (lever.cross(chord) / 2.0 + segment, error)

@@ -26,6 +26,11 @@ fn expect_honest_bounds(all: [Circle], land: Land? = none) {
         rough = estimate(arrangement, origin, boundary, [])
         expect (rough.area - truth).abs() <= rough.error
       }
+
+      for origin in [0, arrangement.edges[boundary[0]].from] {
+        closer = pinned_estimate(arrangement, origin, boundary, [])
+        expect (closer.area - truth).abs() <= closer.error
+      }
     }
   }
 }

@@ -191,7 +191,8 @@ pub fn Arrangement.exact_offset(self, vertex: Int, from: Circle) -> ExactPoint {
     :node(node) => @nodes[node].exact_offset()
   }
 
-  point.moved(from.center().to(@anchor(vertex).center()))
+  home = @anchor(vertex).center()
+  if from.center() == home { point } else { point.moved(from.center().to(home)) }
 }
 
 fn Arrangement.meeting(self, rim: Int, other: Int, contact: Contact) -> Meeting {

@@ -84,8 +84,18 @@ fn Arrangement.posts_on(self, border: Border, near: [Int]) -> (List<Post>, List<
   side = border.side
   (start, end) = (@node_post(side, border.from), @node_post(side, border.to))
   var posts: List<Post> = [start, end], around_start = List<Int>(), around_end = List<Int>()
+  (at_start, at_end) = (bounds_of(@anchor(border.from)), bounds_of(@anchor(border.to)))
   for rim in near {
-    chord = Chord { circle: @rims[rim].circle, side }
+    // A huge disk's bounds hold many borders that are far from its rim, and its chords are slow.
+    circle = @rims[rim].circle
+    if circle.misses(at_start.union(at_end)) { continue }
+    if circle.surrounds(at_start) and circle.surrounds(at_end) {
+      around_start.push(rim)
+      around_end.push(rim)
+      continue
+    }
+
+    chord = Chord { circle, side }
     reach = chord.reach()
     if reach < 0 { continue }
     (goes_in, comes_out) = if reach > 0 {

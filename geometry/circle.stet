@@ -1,7 +1,7 @@
 // Circles with integer centers and radii, and how two of them lie.
 
 import big { Integer }
-import ./side { Bounds, Corner }
+import ./side { Bounds, Corner, product }
 import ./surd { sign_of }
 
 pub type Radius = Int where it >= 0
@@ -55,8 +55,7 @@ table classify(against_sum: Int, against_difference: Int) -> Relation {
 pub fn square(n: i128) -> Integer {
   claim result.value() == n * n
 
-  wide = Integer.from_i128(n)
-  wide.mul(wide)
+  product(n, n)
 }
 
 // The textbook definition, in arithmetic that can't overflow or round.

@@ -235,3 +235,15 @@ pub fn ExactPoint.moved(self, step: Step) -> ExactPoint {
 pub fn ExactPoint.side_of(self, step: Step) -> Int {
   @y.times(Integer.from_i128(step.x)).compare(@x.times(Integer.from_i128(step.y)))
 }
+
+// Returns both coordinates times 2^bits, each to within 2. That's because a vertex's coordinates
+// share their radicand, and neither coefficient is larger than the denominator.
+pub fn ExactPoint.scaled(self, bits: Size) -> (Integer, Integer) {
+  root = @x.radicand.shl(2 * bits).sqrt().to_integer()
+  (@scaled_part(@x, root, bits), @scaled_part(@y, root, bits))
+}
+
+fn ExactPoint.scaled_part(self, part: Surd, root: Integer, bits: Size) -> Integer {
+  numerator = part.whole.shl(bits).add(part.coefficient.mul(root))
+  (numerator.div_rem_floor(@denominator) else panic("a denominator is positive")).quotient
+}

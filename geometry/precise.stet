@@ -65,8 +65,7 @@ fn seen_from(
   vertex: Int,
   bits: Size,
 ) -> (Integer, Integer) {
-  point = arrangement.exact_offset(vertex, circle)
-  (divide(point.x.scaled(bits), point.denominator), divide(point.y.scaled(bits), point.denominator))
+  arrangement.exact_offset(vertex, circle).scaled(bits)
 }
 
 // Returns the angle that has this cosine and sine, and is near the estimate.
@@ -101,5 +100,5 @@ fn quarter_turn(bits: Size) -> Integer { eighth_turn.shl(1).shr(finest - bits) }
 fn one(bits: Size) -> Integer { Integer.from_int(1).shl(bits) }
 
 fn divide(a: Integer, b: Integer) -> Integer {
-  (a.div_rem_floor(b) else panic("radii and distances between centers aren't 0")).quotient
+  (a.div_rem_floor(b) else panic("a radius isn't 0")).quotient
 }

@@ -34,9 +34,10 @@ pub fn Step.cross(self, other: Step) -> Integer {
   product(@x, other.y).sub(product(@y, other.x))
 }
 
-fn product(a: i128, b: i128) -> Integer {
+pub fn product(a: i128, b: i128) -> Integer {
   claim result.value() == a * b
 
+  if a.checked_mul(b) is some(small) { return Integer.from_i128(small) }
   Integer.from_i128(a).mul(Integer.from_i128(b))
 }
 

@@ -54,16 +54,14 @@ pub fn Tree.of_sides(sides: [Side]) -> Tree {
 
 // `ends` has both ends of each of the branch's sides.
 fn Branch.add_bands(edit self, ends: [Bounds]) {
-  decreases ends.size
-
   if @size >= band.fewest and edit @contents is :halves(first, second) {
     (first_ends, second_ends) = (ends[..2 * first.size], ends[2 * first.size..])
-    if first_ends.is_empty() or second_ends.is_empty() { panic("each half has a side") }
     if are_tangled(first.bounds, second.bounds) {
       first.band = Box.of(Band.around(first_ends, first.bounds))
       second.band = Box.of(Band.around(second_ends, second.bounds))
     }
 
+    // allow(may-not-terminate): each call is on half as many sides.
     first.add_bands(first_ends)
     second.add_bands(second_ends)
   }

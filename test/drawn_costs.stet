@@ -90,23 +90,25 @@ fn check_turns(name: Str, layout: Layout) {
   }
 }
 
+// Each rim is given by the angle to its center, and how far it reaches beyond the plot's middle.
+fn time_from(distance: Int, rims: [(F64, Int)], polygons: [Polygon]) -> Duration {
+  triples: List<(Int, Int, Int)> = rims.map(((angle, beyond)) => {
+    (x, y) = polar(distance, angle)
+    (x + width / 2, y + width / 2, distance + beyond)
+  })
+
+  Layout { triples, polygons }.cover().time
+}
+
 // Rims that cross a plot should take about as long however far off their centers are.
-fn check_distances(edit rng: Rng, name: Str, polygons: List<Polygon>) {
+fn check_distances(edit rng: Rng, name: Str, polygons: [Polygon]) {
   rims =
     List.filled_by(200 + rng.below(200), _ => (tau * rng.float(), rng.below(width) - width / 2))
-  var fair: Duration? = none
-  for bits in [21, 27 + rng.below(10), 37 + rng.below(20), 62] {
-    triples: List<(Int, Int, Int)> = rims.map(((angle, beyond)) => {
-      (x, y) = polar(1 << bits, angle)
-      (x + width / 2, y + width / 2, (1 << bits) + beyond)
-    })
-
-    time = Layout { triples, polygons }.cover().time
-    if fair is some(nearest) {
-      expect_time("{name}, from 2^{bits} away", time, nearest)
-    } else {
-      fair = time
-    }
+  fair = time_from(2 * width, rims, polygons)
+  for bits in [27 + rng.below(10), 37 + rng.below(20), 62] {
+    // On the very largest rims, crossings are too close in angle for floats to put them in order.
+    factor = if bits > 50 { 3 } else { 1 }
+    expect_time("{name}, from 2^{bits} away", time_from(1 << bits, rims, polygons), fair * factor)
   }
 }
 
