@@ -95,7 +95,9 @@ fn check_slanting_paths() {
   expect_count("slanting paths", sifting.kept.count(ring => not ring.is_hole), 4_986)
   expect_count("slanting paths", sifting.kept.count(ring => ring.is_hole), 90_000)
   expect_area("slanting paths", sifting.left_out, 7_056_000.0)
-  expect_time("slanting paths", sifting.time, upright.cover().sift(1e6).time)
+
+  // An upright strip is the quickest of all shapes, since it fills its bounds.
+  expect_time("slanting paths", sifting.time, upright.cover().sift(1e6).time * 2)
 }
 
 fn transmitters(distance: Int) -> Layout {

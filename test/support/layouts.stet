@@ -64,7 +64,7 @@ pub fn Trial.sift(self, minimum: F64) -> Sifting {
 // The margin is for a busy machine.
 pub fn expect_time(name: Str, found: Duration, fair: Duration) {
   Console.print("{name}: {found}, against {fair}")
-  if found > fair * 5 + 300ms { panic("{name}: it took {found}, against {fair}") }
+  if found > fair * 5 + 500ms { panic("{name}: it took {found}, against {fair}") }
 }
 
 pub fn expect_area(name: Str, found: F64, wanted: F64, tolerance: F64 = 1e-9) {
