@@ -13,7 +13,7 @@ None.
 7. A disk wholly inside another adds nothing to the union, but still counts toward deeper coverage.
 8. A disk's loss is what the area would shrink by if that disk alone were removed.
 9. A patch whose true area is at least the minimum is never left out, and raising the minimum never brings a patch back.
-10. Programs that give no minimum build unchanged, and get the same answers as fast, as they did before there was one.
+10. Programs that give no minimum build unchanged, and get the same loops as fast as they did before there was one, and the same areas and losses to within the accuracy of rule 3.
 
 ## Other rules
 - A loss is offered at every depth, which is 1 (the union) unless another is given.

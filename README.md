@@ -112,15 +112,26 @@ Which circles touch, which crossings coincide and what order they come in are al
 The numbers that come back are floats. Each depth's covered or short area, a plot's area, each loss, each loop's area and each area that's left out is within a billionth of its own size, even for a speck between huge disks, and is usually far closer. The area at a depth is that of its loops less its holes, but take it from `area`, since for a thin frame your own subtraction would cancel. A point's coordinate is off by at most 3e-16 of itself plus 2e-15 of its disk's radius, so a very short arc can seem to have no length. Corners can be a whole unit out once a radius passes 5e14. That goes for a straight piece's end on a rim too, but a plot's own corners, and points where two sides cross, are off by at most 3e-16 of themselves.
 
 Time and memory grow with the number of disks and of overlapping pairs. `cover` takes about 2 s for 200,000 scattered disks with 1.6 million arcs, and 0.4 s for a heap of 1,000 with 1.1 million (test/large.stet). Three things cost more than that suggests:
-- A small disk is also compared with each larger one that it's near, within about eleven of that one's radii. So 200,000 small disks just outside 5,000 nested ones take 11 s, and 0.5 s if they're far away.
-- Ground that's very thin or long for its disks' size is measured in big integers, at about 10 µs an arc. A grid of 200,000 disks that only just closes its gaps takes 10 s, and a chain of 3 million takes a minute, where 1 million take 2 s.
-- `cover` traces every depth, and each copy of a disk adds one. So 100,000 disks on 961 crowded centers take 30 s and 2.7 GB, where one on each center takes 0.5 s.
+- A small disk is also compared with each larger one that it's near, within about eleven of that one's radii. So 200,000 small disks just outside 5,000 nested ones take about 12 s, and 0.6 s if they're far away.
+- Ground that's very small, thin or long for its disks' size has its corners placed in big integers. A grid of 200,000 disks that only just closes its gaps takes 4 s, and a chain of 3 million takes 9 s, where 1 million take 2 s. If that isn't enough, it's all measured in big integers, at about 10 µs an arc.
+- `cover` traces every depth, and each copy of a disk adds one. So 100,000 disks of radius 5 on 961 crowded centers take 12 s and 0.9 GB, where one on each center takes 0.2 s.
 
-A fence of 10,000 corners with 1,000 small cut-outs takes 0.1 s to make a plot of, and 2 s to cover with 100,000 scattered disks (test/large_plot.stet). Each place where a rim crosses a side counts like an overlapping pair. Two more things cost time:
-- A side is compared with each other side whose upright bounding box it passes through. So a fence of 5,000 slanting teeth that each run right across the plot takes 10 s (slow/combs.stet).
-- Every side of the plot is traced at every depth. So that first plot takes 7 s under 1,000 nested disks.
+A fence of 10,000 corners with 1,000 small cut-outs takes 0.1 s to make a plot of, and 1.5 s to cover with 100,000 scattered disks (test/large_plot.stet). Each place where a rim crosses a side counts like an overlapping pair, however deep the cover is, and it matters little which way the plot is turned. These times are for making a plot and covering it (test/costs.stet and slow/combs.stet):
 
-Patches are only worked out in a call that gives a minimum, and afresh in each. On that first plot such a call takes 0.3 s. Each hole is compared with the patches and sides whose upright bounding boxes it's in, so 100,000 holes take about 2 s inside 500 nested patches, and 100,000 tiny disks take 7 s among those slanting teeth.
+| Plot | Disks | Time |
+|-|-|-|
+| A field with 200 paths | 1,000 large ones, 957 deep | 1.5 s, in 0.5 GB |
+| A verge with 30,000 corners and 3,000 cut-outs, either way round | 300,000 | 1 s |
+| A strip with 20,000 posts, either way round | None | 0.3 s |
+| A field with 5,000 paths at 45° | 90,000 | 0.7 s |
+| A fence of 5,000 long, slanting teeth | 100,000 | 1.5 s |
+
+Three more things cost time on a plot:
+- **Where cut-outs all lie on each other, the time to make the plot grows with the square of their number.** 5,000 such boxes take about 30 s, and 3,000 copies of one take 15 s.
+- Every side of the plot is traced at every depth. So that first plot takes 2 s under 1,000 nested disks.
+- Rims that are far larger than the plot need big integers at their crossings. 1,000 that cross a fence of 10,000 corners take 1.4 s with radii near 10^6, 3 s near 10^10, and 6 s near 10^18.
+
+Patches are only worked out in a call that gives a minimum, and afresh in each. On that first plot such a call takes 0.2 s. It takes about half a second among those slanting paths or teeth, and 0.1 s for 100,000 holes inside 500 nested patches.
 
 ## What's proved
 That the areas, losses and outlines are the true ones is [only tested](#whats-only-tested), and so is the rule that no call panics. The proofs cover the calls that return, and rely on the claims of Stet's big integers.
@@ -151,5 +162,6 @@ A call panics if one of these fails.
 - Areas and losses. Small, crowded layouts are compared with a model that integrates strip by strip (tests/model.tests). That includes a disk inside another adding nothing to the union, while it counts at depth 2. Layouts of up to eight disks of any size are compared, to a billionth, with a model in 640-bit arithmetic (tests/fine_model.tests). One large grid is compared with answers that were worked out by hand, and other large layouts are only checked by totals that have to balance.
 - Which loops there are. Small layouts have their pieces of ground counted by the first model. At any size, the order of the crossings on each rim, each turn from one rim to another, and each arc's ends and sweep are compared with 640-bit arithmetic.
 - Plots. Small, crowded ones have their areas, losses and pieces of ground compared with the strip model, and each loop is checked against the ground on either side of it. They're also turned and enlarged up to 2^58 times, which has to keep their loops. Plots of any size with a few disks are compared, to a billionth, with strips in 640-bit arithmetic (tests/fine_strips.tests), and each of their turns with the true one. One large plot is compared with answers that were worked out by hand, and others by totals that have to balance. Refusals are compared with a plain check of every pair of sides.
-- Minimums. On small plots, including ones with patches inside each other's holes, the patches that stay and the area that's left out are compared with the strip model's pieces of ground, at minimums just either side of each piece's area. Enlarging those plots 2^57 times has to keep the same patches. Whether a loop goes around a point is compared with 640-bit arithmetic. Two large plots are compared with answers that were worked out by hand, and others by totals that have to balance.
-- The error bounds that decide when floats are trusted: on an angle, on a position along a side, on an area in floats, and on an area in big integers. Each is compared with the true error, on disks that are huge, nearly coincide or cross at tiny angles.
+- Minimums. On small plots, including ones with patches inside each other's holes, the patches that stay and the area that's left out are compared with the strip model's pieces of ground, at minimums just either side of where each piece goes. On plots of any size with a single patch, it has to stay when the minimum is its area in 640-bit arithmetic. Enlarging those plots 2^57 times has to keep the same patches. Whether a loop goes around a point is compared with 640-bit arithmetic. Two large plots are compared with answers that were worked out by hand, and others by totals that have to balance.
+- The error bounds that decide when floats are trusted: on an angle, on a position along a side, on an area in floats, with or without corners that were placed in big integers, and on an area in big integers. Each is compared with the true error, on disks that are huge, nearly coincide or cross at tiny angles.
+- Time. Large plots have to take about as long when they're turned, when a deep heap of disks is added, and when their disks' centers are moved far off (test/drawn_costs.stet). Memory is only measured by hand.

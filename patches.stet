@@ -91,6 +91,7 @@ pub proof fn raising_the_minimum_brings_nothing_back(
 
   claim is_among(coverage.short_outline(depth, high), coverage.short_outline(depth, low))
 
+  // Rounding can't put the two limits the wrong way around.
   prove low * 0.999_999_998 <= high * 0.999_999_998
 }
 
