@@ -1,6 +1,5 @@
 // The ground inside a fence and outside every cut-out, and the parts of their sides that bound it.
 
-import arrays
 import big { Integer }
 import ./circle { Circle }
 import ./meeting { ExactPoint, Vector }
@@ -92,11 +91,14 @@ fn Probe.winding_change(self, next: Probe, side: Side) -> Int {
   // A side that's off to the right crosses just one of the rays if it has an end between them. The
   // side on the other hand of that corner makes up for it, so such ends are left out of the count.
   right = max(@corner.x, next.corner.x)
-  [at_start, at_end] = arrays.map([side.start, side.end], end => {
-    if end.x > right { Int(next.is_below(end)) - Int(@is_below(end)) } else { 0 }
-  })
+  var change = next.crossings(side) - @crossings(side)
+  for (end, sign) in [(side.start, 1), (side.end, -1)] {
+    if end.x > right {
+      change += sign * (Int(next.is_below(end)) - Int(@is_below(end)))
+    }
+  }
 
-  next.crossings(side) - @crossings(side) - (at_end - at_start)
+  change
 }
 
 // Says which of these places are on the land.
