@@ -5,6 +5,17 @@ test "a disk knows how it lies to another, whatever their labels" {
   expect large.relation_to(Disk { label: "point", x: 0, y: 7, radius: 0 }) == :tangent_outside
 }
 
+test "a disk with no radius lies as a point does" {
+  point = Disk { label: "point", x: 5, y: 5, radius: 0 }
+  expect point.relation_to(Disk { ..point, label: "copy" }) == :identical
+  expect point.relation_to(Disk { ..point, y: 6 }) == :apart
+  expect point.relation_to(Disk { ..point, y: 4, radius: 3 }) == :nested
+}
+
+test "a radius from outside can be 0, but not negative" {
+  expect Radius.of(-1) is none and Radius.of(0) == 0
+}
+
 test "a refusal names the label" {
   refusal = DuplicateLabel { label: "gate" }
   expect "{refusal}" == "more than one disk is labeled gate"

@@ -58,3 +58,6 @@ pub fn shapes(loops: [PlotLoop]) -> List<Text> {
 pub fn is_close(found: F64, wanted: F64, tolerance: F64 = 1e-13) -> Bool {
   (found - wanted).abs() <= tolerance * wanted.abs()
 }
+
+// Says whether a number rounds to these six decimals.
+pub fn rounds_to(found: F64?, wanted: Str) -> Bool { found.map(n => n.to_fixed(6)) == wanted }

@@ -2,7 +2,7 @@
 
 import disks { PlotCoverage, PlotLoop }
 import ../geometry/plots { box, moat }
-import ./helpers { cover_plot, is_close, shapes, signed_area }
+import ./helpers { cover_plot, is_close, plot_of, rounds_to, shapes, signed_area }
 
 fn areas(loops: [PlotLoop]) -> List<Text> {
   loops.map(signed_area).sorted_by(area => area).map(area => area.to_fixed(6))
@@ -68,6 +68,17 @@ test "a patch that's just two billionths short stays" {
   coverage = cover_plot([], [box(0, 0, 2, 499_999_999)])
   expect coverage.short_outline(minimum: 1e9).size == 1
   expect coverage.short_outline(minimum: 1e9 + 1e-6) == []
+}
+
+test "a wall splits the patches, but doesn't stop the spray" {
+  polygons = [box(-10, -10, 10, 10), box(3, -11, 4, 11)]
+  coverage = cover_plot([(0, 0, 5)], polygons)
+  expect plot_of(polygons).area() == 380.0
+    and areas(coverage.outline()) == ["4.087528", "67.357436"]
+  expect areas(coverage.short_outline(minimum: 120.0)) == ["192.642564"]
+  expect rounds_to(coverage.left_out_area(minimum: 120.0), "115.912472")
+  expect areas(coverage.short_outline(2, 120.0)) == ["120.000000", "260.000000"]
+  expect coverage.left_out_area(2, 120.0) == 0.0
 }
 
 test "a very small minimum" {

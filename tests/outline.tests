@@ -2,7 +2,7 @@ import disks { Arc, Loop, Point }
 import math { pi, sum_of, tau }
 import ../geometry/circle { Circle }
 import ../geometry/samples { crowd, rosette }
-import ./helpers { cover, is_close, labeled }
+import ./helpers { cover, is_close, labeled, rounds_to }
 import ./model
 
 // Describes each loop by its arcs' labels, with a ! before a hole.
@@ -43,6 +43,20 @@ test "a ring of disks that only touch is four whole circles" {
   loops = cover([(0, 0, 1), (2, 0, 1), (0, 2, 1), (2, 2, 1)]).outline()
   expect shapes(loops) == ["0", "1", "2", "3"]
   expect loops.all(ring => ring.arcs[0].sweep == tau and is_close(ring.area, pi))
+}
+
+test "a ring keeps its hole if one of its links only touches" {
+  coverage = cover([(0, 0, 5), (10, 0, 5), (9, 8, 5), (1, 8, 5)])
+  loops = coverage.outline().sorted_by(ring => ring.is_hole)
+  expect rounds_to(coverage.area(), "290.375986") and shapes(loops) == ["! 0 1 2 3", "0 1 2 3"]
+  expect rounds_to(loops[0].area, "295.727810") and rounds_to(loops[1].area, "5.351823")
+  expect loops.all(ring => ring.arcs.any(arc => arc.start == Point { x: 5.0, y: 0.0 }))
+}
+
+test "a ring falls in two, with no hole, if two of its links only touch" {
+  coverage = cover([(0, 0, 5), (10, 0, 5), (10, 8, 5), (0, 8, 5)])
+  expect rounds_to(coverage.area(), "297.809154") and shapes(coverage.outline()) == ["0 3", "1 2"]
+  expect coverage.outline().all(ring => rounds_to(ring.area, "148.904577"))
 }
 
 test "a pinhole is found however large the disks around it are" {

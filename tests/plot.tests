@@ -1,12 +1,9 @@
 // The plots that were given with the request for them, and a few others with known answers.
 
-import disks { Disk, DuplicateLabel, FaultyPolygon, Plot, PlotLoop }
+import disks { Disk, DuplicateLabel, FaultyPolygon, Plot, PlotLoop, Point }
 import math { pi, tau }
 import ../geometry/plots { box }
-import ./helpers { cover_plot, is_close, shapes }
-
-// Says whether a number rounds to these six decimals.
-fn rounds_to(found: F64?, wanted: Str) -> Bool { found.map(n => n.to_fixed(6)) == wanted }
+import ./helpers { cover_plot, is_close, rounds_to, shapes }
 
 fn has_corner(ring: PlotLoop, x: F64, y: F64) -> Bool {
   ring.pieces.any(
@@ -125,6 +122,53 @@ test "a straight piece goes on from one polygon to another" {
 test "cut-outs that meet at corners split the plot there" {
   coverage = cover_plot([(0, 0, 99)], [box(0, 0, 4, 4), box(0, 0, 2, 2), box(2, 2, 4, 4)])
   expect shapes(coverage.outline()) == ["////", "////"] and coverage.area() == 8.0
+}
+
+test "copies of a disk make one hole, whose arc names the first of them" {
+  copies = ["zinnia", "aster"].map(label => Disk { label, x: 5, y: 5, radius: 2 })
+  coverage = disks.cover_plot(copies, Plot(box(0, 0, 10, 10)))
+  loops = coverage.short_outline(each(1, 2)).sorted_by(ring => ring.is_hole)
+  expect shapes(loops) == ["!-zinnia", "////"]
+  expect rounds_to(loops[0].area, "100.000000") and rounds_to(loops[1].area, "12.566371")
+  expect loops[1].pieces is [:arc(arc, :clockwise)]
+    and arc.start == Point { x: 7.0, y: 5.0 }
+    and arc.start_angle == 0.0
+    and arc.sweep == tau
+
+  for disk in copies {
+    expect coverage.loss(disk.label) == 0.0 and rounds_to(coverage.loss(disk.label, 2), "12.566371")
+  }
+}
+
+test "disks with no radius leave the whole plot dry" {
+  coverage = cover_plot([(5, 5, 0), (10, 10, 0)], [box(0, 0, 10, 10)])
+  expect coverage.max_depth() == 0 and coverage.loss("0") == 0.0 and coverage.loss("1") == 0.0
+  expect coverage.short_area() == 100.0 and shapes(coverage.short_outline()) == ["////"]
+}
+
+// Returns the ends of each straight piece.
+fn straights(ring: PlotLoop) -> List<((F64, F64), (F64, F64))> {
+  ring.pieces
+    .filter(piece => piece is :straight(_, _))
+    .map(piece => ((piece.start().x, piece.start().y), (piece.end().x, piece.end().y)))
+}
+
+test "two rims across one side leave one straight piece at each depth" {
+  coverage = cover_plot([(6, 0, 5), (12, 0, 5)], [box(0, 0, 20, 10)])
+  expect rounds_to(coverage.area(), "67.357436") and shapes(coverage.outline()) == ["/01"]
+  expect straights(coverage.outline()[0]) == [((1.0, 0.0), (17.0, 0.0))]
+  expect rounds_to(coverage.area(2), "11.182380") and shapes(coverage.outline(2)) == ["/01"]
+  expect straights(coverage.outline(2)[0]) == [((7.0, 0.0), (11.0, 0.0))]
+  expect shapes(coverage.short_outline(3)) == ["////"]
+}
+
+test "one plot can be covered twice, and neither coverage disturbs the other" {
+  plot = Plot(box(0, 0, 10, 10))
+  first = disks.cover_plot([Disk { label: "", x: 0, y: 0, radius: 4 }], plot)
+  second = disks.cover_plot([Disk { label: "", x: 5, y: 0, radius: 4 }], plot)
+  expect rounds_to(first.area(), "12.566371") and rounds_to(first.loss(""), "12.566371")
+  expect rounds_to(second.area(), "25.132741") and rounds_to(second.loss(""), "25.132741")
+  expect plot.area() == 100.0
 }
 
 test "a refusal names the fence if it's faulty, and otherwise the first faulty cut-out" {
