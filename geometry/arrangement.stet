@@ -11,8 +11,9 @@ import ./grid { Grid, once_if }
 import ./land { Border, Land, Node, Probe }
 import ./meeting { Contact, ExactPoint, Meeting, Vector, angle_doubt, mirrored }
 import ./side { Bounds, Corner, Side, Step }
+import ./span { Span }
 import ./surd { Surd }
-import ./tree { Span, Tree }
+import ./tree { Tree }
 
 // A circle, and the indexes of the disks that it's the rim of. Identical disks share a rim.
 // `covered` has every edge that lies in its disk, including its own.

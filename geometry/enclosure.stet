@@ -9,7 +9,6 @@ import ./circle { Circle }
 import ./cycles { Cycle }
 import ./side { Bounds, Corner, Side }
 import ./spot { Spot }
-import ./tree { reaches_line }
 
 pub type Enclosure { stretches: List<Stretch>, whole: Run }
 
@@ -128,7 +127,7 @@ fn Enclosure.run_may_pass(self, run: Run, cells: Bounds) -> Bool {
 
   ground = cells.with_fractions()
   match @stretches[run.from].path {
-    :straight(side) => reaches_line(ground, side)
+    :straight(side) => ground.reaches_line(side)
     :arc(circle) => not circle.misses(ground) and not circle.surrounds(ground)
   }
 }

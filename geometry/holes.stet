@@ -3,8 +3,9 @@
 import ./arrangement { Arrangement }
 import ./cycles { Cycle }
 import ./enclosure { Enclosure }
+import ./span { Span }
 import ./spot { Spot }
-import ./tree { Span, Tree }
+import ./tree { Tree }
 
 // A spot that shows where a hole is, and its vertex if it has one.
 data Sample { spot: Spot, vertex: Int? }

@@ -5,7 +5,7 @@ import ./circle { Circle }
 import ./meeting { ExactPoint, Vector }
 import ./side { Bounds, Corner, Side, Step }
 import ./surd { Surd }
-import ./tree { Tree, reaches_line }
+import ./tree { Tree }
 
 // A point where borders end, which is `near` + (x, y) / denominator. `near` is the point rounded
 // toward 0, and the fraction is in its lowest terms, so a point has only one form.
@@ -117,7 +117,7 @@ fn windings(sides: [Side], probes: [Probe]) -> List<Int> {
   for side in sides {
     changes[0] += first.crossings(side)
     reach = side.bounds()
-    starts = tree.runs(bounds => not (bounds.overlaps(reach) and reaches_line(bounds, side)))
+    starts = tree.runs(bounds => not (bounds.overlaps(reach) and bounds.reaches_line(side)))
     for start in starts[1..] {
       (probe, next) = (stops[start - 1], stops[start])
       hop = Side { start: probe.corner, end: next.corner }

@@ -3,7 +3,7 @@
 
 import ./area
 import ./arrangement { Arrangement }
-import ./tree { Span }
+import ./span { Span }
 
 // Returns, for each depth from 1 up, the pieces that have ground of just that depth beside them.
 // Each list is in order.

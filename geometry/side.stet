@@ -100,6 +100,19 @@ pub fn Bounds.overlaps(self, other: Bounds) -> Bool {
     and other.low.y <= @high.y
 }
 
+// Says whether the rectangle shares a point with a side's line, which goes on past both its ends.
+pub fn Bounds.reaches_line(self, side: Side) -> Bool {
+  if side.start.x == side.end.x { return @low.x <= side.start.x <= @high.x }
+  if side.start.y == side.end.y { return @low.y <= side.start.y <= @high.y }
+
+  // The line has to pass between the corner that's furthest to its left and the opposite one.
+  step = side.step()
+  (left_x, right_x) = if step.y > 0 { (@low.x, @high.x) } else { (@high.x, @low.x) }
+  (left_y, right_y) = if step.x > 0 { (@high.y, @low.y) } else { (@low.y, @high.y) }
+  side.turn_to(Corner { x: left_x, y: left_y }) >= 0
+    and side.turn_to(Corner { x: right_x, y: right_y }) <= 0
+}
+
 // The point that's part / whole of the way along the side, times `whole`.
 spec fn Side.at(self, part: Int, whole: Int) -> (Int, Int) {
   (@start.x * (whole - part) + @end.x * part, @start.y * (whole - part) + @end.y * part)

@@ -7,7 +7,6 @@ import ./circle { Circle, relation, square }
 import ./meeting { ExactPoint }
 import ./side { Corner, Side }
 import ./surd { Surd }
-import ./tree { reaches_line }
 
 // `cell` is the point rounded down.
 pub type Spot { point: ExactPoint, pub readonly cell: Corner }
@@ -57,7 +56,7 @@ pub fn Spot.compare_y(self, other: Spot) -> Int {
 
 // Says whether the spot is left of a side's line, and not on it.
 pub fn Spot.is_left_of(self, side: Side) -> Bool {
-  if not reaches_line(@cell.bounds().with_fractions(), side) { return side.turn_to(@cell) > 0 }
+  if not @cell.bounds().with_fractions().reaches_line(side) { return side.turn_to(@cell) > 0 }
   @seen_from(side.start).side_of(side.step()) > 0
 }
 

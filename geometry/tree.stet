@@ -2,7 +2,8 @@
 // side can be long and thin. So this is a tree of rectangles, each of which holds two smaller ones.
 
 import ./band { Band, are_tangled }
-import ./side { Bounds, Corner, Side }
+import ./side { Bounds, Side }
+import ./span { Span }
 
 // `order` has the shapes' indexes, with those of each branch together.
 pub type Tree { root: Branch?, pub readonly order: List<Int> }
@@ -76,7 +77,7 @@ pub fn Tree.along(self, side: Side, within: Bounds) -> List<Int> {
 }
 
 fn Branch.search(self, side: Side, within: Bounds, edit found: List<Int>) {
-  if not @bounds.overlaps(within) or not reaches_line(@bounds, side) { return }
+  if not @bounds.overlaps(within) or not @bounds.reaches_line(side) { return }
   if @band is some(around) and around.misses(side) { return }
   match @contents {
     :shape(index) => found.push(index)
@@ -104,9 +105,6 @@ fn Branch.add_runs(self, start: Int, is_uniform: fn(Bounds) -> Bool, edit starts
   }
 }
 
-// The indexes from..to.
-pub data Span { from: Int, to: Int }
-
 // Returns those of the `runs` whose bounds overlap `wanted`.
 pub fn Tree.spans_within(self, wanted: Bounds, is_uniform: fn(Bounds) -> Bool) -> List<Span> {
   var spans = List<Span>()
@@ -128,15 +126,4 @@ fn Branch.add_spans(
   } else {
     spans.push(Span { from, to: from + @size })
   }
-}
-
-pub fn reaches_line(bounds: Bounds, side: Side) -> Bool {
-  (low, high) = (bounds.low, bounds.high)
-  if side.start.x == side.end.x { return low.x <= side.start.x <= high.x }
-  if side.start.y == side.end.y { return low.y <= side.start.y <= high.y }
-  step = side.step()
-  (left_x, right_x) = if step.y > 0 { (low.x, high.x) } else { (high.x, low.x) }
-  (left_y, right_y) = if step.x > 0 { (high.y, low.y) } else { (low.y, high.y) }
-  side.turn_to(Corner { x: left_x, y: left_y }) >= 0
-    and side.turn_to(Corner { x: right_x, y: right_y }) <= 0
 }

@@ -1,4 +1,5 @@
 import random
+import ./side { Corner }
 
 fn is_hit(bounds: Bounds, side: Side) -> Bool {
   (low, high) = (bounds.low, bounds.high)
