@@ -6,14 +6,6 @@ import ./side { Bounds, Side }
 // The lines head along (run, rise), which is upward. `least` and `most` are their levels.
 pub type Band { run: Int, rise: Int, least: i128, most: i128 }
 
-// Fewer sides than this are quicker to try than to put bands around.
-pub const fewest = 16
-
-// Says whether two rectangles overlap so much that it takes bands to tell their contents apart.
-pub fn are_tangled(a: Bounds, b: Bounds) -> Bool {
-  a.overlaps(b.middle().bounds()) and b.overlaps(a.middle().bounds())
-}
-
 // Returns a band around all of these, which runs along a diagonal of their joint bounds.
 pub fn Band.around(shapes: [Bounds], joint: Bounds) -> Band {
   // An eighth of the diagonal is short enough that no level overflows.

@@ -4,23 +4,22 @@
 
 import math { pi }
 import ./arrangement { Arrangement, Edge }
-import ./band { Band, are_tangled }
+import ./band { Band }
+import ./branch { Branch }
 import ./circle { Circle }
 import ./cycles { Cycle }
 import ./side { Bounds, Corner, Side }
+import ./span { Span }
 import ./spot { Spot }
 
-pub type Enclosure { stretches: List<Stretch>, whole: Run }
+// Each branch holds a span of the stretches, and its bounds hold every cell that they pass through.
+pub type Enclosure { stretches: List<Stretch>, whole: Branch }
 
 // A part of the loop that ends where the next one starts. An arc runs clockwise, and stays in one
 // quarter of its circle. So any stretch is within the bounds of its ends, and a ray crosses it once
 // at most.
 data Stretch { start: Spot, path: Path }
 type Path = arc(Circle) | straight(Side)
-
-// The stretches from..to, and the bounds of every cell that they pass through.
-data Run { from: Int, to: Int, bounds: Bounds, contents: Contents, band: Box<Band>? = none }
-type Contents = single | halves(Run, Run)
 
 // The cycle has to go around a patch of short ground, and not around a hole.
 pub fn Enclosure.new(arrangement: Arrangement, cycle: Cycle) -> Enclosure {
@@ -42,7 +41,9 @@ pub fn Enclosure.new(arrangement: Arrangement, cycle: Cycle) -> Enclosure {
     }
   }
 
-  Enclosure { whole: run_of(stretches, 0, stretches.size), stretches }
+  var whole = Branch(Span { from: 0, to: stretches.size }, at => cells_of(stretches, at))
+  whole.add_bands(half => band_around(stretches, half))
+  Enclosure { stretches, whole }
 }
 
 // Which way each quarter of a circle starts from its center, going counterclockwise.
@@ -67,46 +68,29 @@ fn quarter_of(circle: Circle, spot: Spot) -> Int {
   if x > 0 and y >= 0 { 0 } else if y > 0 { 1 } else if x < 0 { 2 } else { 3 }
 }
 
-fn run_of(stretches: [Stretch], from: Int, to: Int) -> Run {
-  require 0 <= from < to <= stretches.size
-  decreases to - from
-
-  if to - from == 1 {
-    return Run { from, to, bounds: cells_of(stretches, from), contents: :single }
-  }
-
-  middle = (from + to) / 2
-  var first = run_of(stretches, from, middle), second = run_of(stretches, middle, to)
-  if to - from >= band.fewest and are_tangled(first.bounds, second.bounds) {
-    first.add_band(stretches)
-    second.add_band(stretches)
-  }
-
-  Run { from, to, bounds: first.bounds.union(second.bounds), contents: :halves(first, second) }
-}
-
 fn cells_of(stretches: [Stretch], at: Int) -> Bounds {
   stretches[at].start.cell.bounds().union(stretches[(at + 1) % stretches.size].start.cell.bounds())
 }
 
 // A band that holds both ends of a straight stretch holds all of it, but an arc could bulge out.
-fn Run.add_band(edit self, stretches: [Stretch]) {
-  shapes = List.filled_by(@to - @from + 1, passed => {
-    at = (@from + passed) % stretches.size
-    is_arc = @from + passed < @to and stretches[at].path is :arc(_)
+fn band_around(stretches: [Stretch], branch: Branch) -> Band {
+  span = branch.span
+  shapes = List.filled_by(span.size() + 1, passed => {
+    at = (span.from + passed) % stretches.size
+    is_arc = passed < span.size() and stretches[at].path is :arc(_)
     cells = if is_arc { cells_of(stretches, at) } else { stretches[at].start.cell.bounds() }
     cells.with_fractions()
   })
 
-  @band = Box.of(Band.around(shapes, @bounds))
+  Band.around(shapes, branch.bounds)
 }
 
 // Returns bounds that hold the cell of every spot on the loop or inside it.
 pub fn Enclosure.bounds(self) -> Bounds { @whole.bounds }
 
-// Returns 1 if some cells are left of the run's band, -1 if they're right of it, and otherwise 0.
-fn Run.hand_of(self, cells: Bounds) -> Int {
-  if @band is some(around) { around.hand_of(cells.with_fractions()) } else { 0 }
+// Returns 1 if some cells are left of a branch's band, -1 if they're right of it, and otherwise 0.
+fn hand_of(branch: Branch, cells: Bounds) -> Int {
+  if branch.band is some(around) { around.hand_of(cells.with_fractions()) } else { 0 }
 }
 
 // Says whether the loop may pass through any of these cells. If not, it holds all the spots in
@@ -116,17 +100,17 @@ pub inline fn Enclosure.may_pass(self, cells: Bounds) -> Bool {
   (low, high) = (@whole.bounds.low, @whole.bounds.high)
   (cells.low.x <= low.x and high.x <= cells.high.x)
     or (cells.low.y <= low.y and high.y <= cells.high.y)
-    or @run_may_pass(@whole, cells)
+    or @branch_may_pass(@whole, cells)
 }
 
-fn Enclosure.run_may_pass(self, run: Run, cells: Bounds) -> Bool {
-  if not run.bounds.overlaps(cells) or run.hand_of(cells) != 0 { return false }
-  if run.contents is :halves(first, second) {
-    return @run_may_pass(first, cells) or @run_may_pass(second, cells)
+fn Enclosure.branch_may_pass(self, branch: Branch, cells: Bounds) -> Bool {
+  if not branch.bounds.overlaps(cells) or hand_of(branch, cells) != 0 { return false }
+  if branch.contents is :halves(first, second) {
+    return @branch_may_pass(first, cells) or @branch_may_pass(second, cells)
   }
 
   ground = cells.with_fractions()
-  match @stretches[run.from].path {
+  match @stretches[branch.span.from].path {
     :straight(side) => ground.reaches_line(side)
     :arc(circle) => not circle.misses(ground) and not circle.surrounds(ground)
   }
@@ -135,21 +119,21 @@ fn Enclosure.run_may_pass(self, run: Run, cells: Bounds) -> Bool {
 // The spot mustn't be on the loop.
 pub fn Enclosure.holds(self, spot: Spot) -> Bool { @crosses(@whole, spot) }
 
-// Says whether a run crosses the ray an odd number of times. If all of the run is to the spot's
+// Says whether a branch crosses the ray an odd number of times. If all of it is to the spot's
 // right, that depends only on its ends.
-fn Enclosure.crosses(self, run: Run, spot: Spot) -> Bool {
-  (low, high, cell) = (run.bounds.low, run.bounds.high, spot.cell)
+fn Enclosure.crosses(self, branch: Branch, spot: Spot) -> Bool {
+  (low, high, cell) = (branch.bounds.low, branch.bounds.high, spot.cell)
   if cell.y < low.y or cell.y > high.y or cell.x > high.x { return false }
-  hand = if cell.x < low.x { 1 } else { run.hand_of(cell.bounds()) }
+  hand = if cell.x < low.x { 1 } else { hand_of(branch, cell.bounds()) }
   if hand < 0 { return false }
-  if hand == 0 and run.contents is :halves(first, second) {
+  if hand == 0 and branch.contents is :halves(first, second) {
     return @crosses(first, spot) != @crosses(second, spot)
   }
 
-  starts_above = @stretches[run.from].start.compare_y(spot) > 0
-  ends_above = @stretches[run.to % @stretches.size].start.compare_y(spot) > 0
+  starts_above = @stretches[branch.span.from].start.compare_y(spot) > 0
+  ends_above = @stretches[branch.span.to % @stretches.size].start.compare_y(spot) > 0
   if starts_above == ends_above { return false }
-  hand > 0 or @stretches[run.from].passes_right_of(spot, ends_above)
+  hand > 0 or @stretches[branch.span.from].passes_right_of(spot, ends_above)
 }
 
 // The stretch has to have one end above the ray, and one below it.

@@ -20,7 +20,7 @@ pub fn owners(arrangement: Arrangement, outers: [Cycle], holes: [Cycle]) -> List
 
   // A patch can lie in another's hole, and then both go around its own holes. Their areas could be
   // too close to tell apart, but the inner one goes around fewer holes, so it has the last word.
-  counts = held.map(spans => spans.sum(span => span.to - span.from))
+  counts = held.map(spans => spans.sum(span => span.size()))
   var in_order: List<Int?> = List.filled(holes.size, none)
   for outer in List.filled_by(outers.size, index => index).sorted_by(index => -counts[index]) {
     for span in held[outer] { in_order[span.from..span.to].fill(outer) }
@@ -35,7 +35,7 @@ pub fn owners(arrangement: Arrangement, outers: [Cycle], holes: [Cycle]) -> List
 }
 
 // Returns the holes that a loop goes around, as spans of the tree's order. One hole stands for a
-// whole branch that the loop doesn't pass through.
+// whole group that the loop doesn't pass through.
 fn holes_inside(
   arrangement: Arrangement,
   outer: Cycle,
@@ -43,7 +43,8 @@ fn holes_inside(
   tree: Tree,
 ) -> List<Span> {
   enclosure = Enclosure(arrangement, outer)
-  near = tree.spans_within(enclosure.bounds(), cells => not enclosure.may_pass(cells))
+  near =
+    tree.groups(cells => cells.overlaps(enclosure.bounds()), cells => not enclosure.may_pass(cells))
   if near.is_empty() { return [] }
   vertices = Set.of(outer.map(edge => arrangement.edges[edge].from))
   near.filter(span => {

@@ -117,11 +117,12 @@ fn windings(sides: [Side], probes: [Probe]) -> List<Int> {
   for side in sides {
     changes[0] += first.crossings(side)
     reach = side.bounds()
-    starts = tree.runs(bounds => not (bounds.overlaps(reach) and bounds.reaches_line(side)))
-    for start in starts[1..] {
-      (probe, next) = (stops[start - 1], stops[start])
+    groups =
+      tree.groups(_ => true, bounds => not (bounds.overlaps(reach) and bounds.reaches_line(side)))
+    for group in groups[1..] {
+      (probe, next) = (stops[group.from - 1], stops[group.from])
       hop = Side { start: probe.corner, end: next.corner }
-      if hop.bounds().overlaps(reach) { changes[start] += probe.winding_change(next, side) }
+      if hop.bounds().overlaps(reach) { changes[group.from] += probe.winding_change(next, side) }
     }
   }
 

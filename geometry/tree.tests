@@ -24,7 +24,7 @@ test "a side or a rectangle finds just the rectangles that it shares a point wit
     expect tree.along(side, side.bounds()).sorted()
       == indexes.filter(index => is_hit(sides[index].bounds(), side))
     expect tree
-        .spans_within(side.bounds(), _ => false)
+        .groups(bounds => bounds.overlaps(side.bounds()), _ => false)
         .flat_map(span => copy tree.order[span.from..span.to])
         .sorted()
       == indexes.filter(index => sides[index].bounds().overlaps(side.bounds()))
