@@ -33,12 +33,12 @@ test "a side or a rectangle finds just the rectangles that it shares a point wit
 
 test "a tree of long, slanting sides finds every side that another meets, once" (seed: u64) {
   var rng = random.new(seed)
-  (unit, run, rise) = (each(1, 1_000, (1 << 57) - 1), rng.below(81) - 40, rng.below(41))
+  (unit, dx, dy) = (each(1, 1_000, (1 << 57) - 1), rng.below(81) - 40, rng.below(41))
   sides = List.filled_by(16 + rng.below(50), _ => {
     (x, y) = (rng.below(41) - 20, rng.below(41) - 20)
     Side {
-      start: Corner { x: (x - run) * unit, y: (y - rise) * unit },
-      end: Corner { x: (x + run + rng.below(5)) * unit, y: (y + rise + rng.below(5)) * unit },
+      start: Corner { x: (x - dx) * unit, y: (y - dy) * unit },
+      end: Corner { x: (x + dx + rng.below(5)) * unit, y: (y + dy + rng.below(5)) * unit },
     }
   })
 
