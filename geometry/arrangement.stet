@@ -1,4 +1,4 @@
-// Splits each circle wherever another meets it, and counts the disks that cover each piece. If
+// Splits each circle into edges wherever another meets it, and counts the disks that cover each. If
 // there's land, its borders split the circles too, and only ground on the land counts as covered.
 
 part borders, legs
@@ -16,7 +16,7 @@ import ./surd { Surd }
 import ./tree { Tree }
 
 // A circle, and the indexes of the disks that it's the rim of. Identical disks share a rim.
-// `covered` has every edge that lies in its disk, including its own.
+// `covered` has every divider that lies in its disk, including its own.
 pub data Rim { circle: Circle, disks: List<Int> = [], covered: List<Span> = [] }
 
 // A point where edges end. However many rims pass through a point, it's one vertex. Its offset is
@@ -40,17 +40,14 @@ pub fn Course.curve(self) -> Curve {
   }
 }
 
-// A piece of a rim or a border, from one vertex to the next. Its inside is its left, which is where
-// the disk or the land is unless it runs clockwise. The depths count the disks that cover the
-// ground just outside it and just inside it, and are 0 for ground that's off the land.
+// The way along a rim or a border from one vertex to another. Its inside is its left, which is
+// where the disk or the land is unless it runs clockwise.
 pub data Edge {
   course: Course,
   from: Int,
   to: Int,
   start_angle: F64,
   end_angle: F64,  // On a rim's last edge, this goes on past tau.
-  outer_depth: Int,
-  inner_depth: Int,
 }
 
 // Returns an edge of a rim, the other way around.
@@ -65,23 +62,44 @@ pub fn Edge.reversed(self) -> Edge {
     to: @from,
     start_angle: @end_angle,
     end_angle: @start_angle,
-    outer_depth: @inner_depth,
-    inner_depth: @outer_depth,
   }
 }
 
-// The rims are in order of size. The straight edges come first, then the counterclockwise ones in
-// order of rim and then of angle. Those are the `piece_count` pieces that everything is split into.
-// After them come the clockwise edges, and then straight ones that join several pieces into a leg.
+// Rims and borders are split into dividers. Each is a counterclockwise or straight edge that passes
+// no vertex, so it has the same ground beside it all the way. The depths count the disks that cover
+// the ground just outside it and just inside it, and are 0 for ground that's off the land.
+pub data Divider { edge: Int, outer_depth: Int, inner_depth: Int }
+
+// Returns the layers in which the divider has covered ground inside it, and not outside it. Layer 0
+// is the boundary at depth 1.
+pub fn Divider.layers(self) -> Span { Span { from: @outer_depth, to: @inner_depth } }
+
 pub type Arrangement {
+  // These are in order of size.
   pub readonly rims: List<Rim>,
   pub readonly vertices: List<Vertex> = [],
-  pub readonly edges: List<Edge> = [],
   pub readonly nodes: List<Node> = [],
   pub readonly borders: List<Border> = [],
-  pub readonly legs: List<Leg> = [],
-  pub readonly piece_count: Size = 0,
+  // This only stores the edges that dividers and legs refer to, and its order means nothing.
+  pub readonly edges: List<Edge> = [],
+  // These are the `border_dividers` and then the `rim_dividers`.
+  pub readonly dividers: List<Divider> = [],
+  border_divider_count: Size = 0,
+  // Covered ground is bounded by these and the `rim_dividers`, and short ground by just its legs.
+  pub readonly covered_legs: List<Leg> = [],
+  pub readonly short_legs: List<Leg> = [],
   pub readonly deepest: Int = 0,
+}
+
+// Returns the dividers of one border after another, each from its start to its end.
+fn Arrangement.border_dividers(self) -> [Divider] { @dividers[..@border_divider_count] }
+
+// Returns the dividers of one rim after another, each in order of angle.
+pub fn Arrangement.rim_dividers(self) -> [Divider] { @dividers[@border_divider_count..] }
+
+fn Arrangement.add_edge(edit self, edge: Edge) -> Int {
+  @edges.push(edge)
+  @edges.size - 1
 }
 
 // A place where a rim meets `other`. A border or the smaller rim is split first, and tells the
@@ -108,16 +126,11 @@ pub fn Arrangement.new(circles: [Circle], land: read Land? = none) -> Arrangemen
     stops = arrangement.add_vertices(rim, edit marks)
     arrangement.tell_larger_rims(rim, marks, stops, edit marks_by_rim)
     depth = arrangement.note_covers(rim, marks, stops, containers, edit entered_at)
-    arrangement.add_edges(rim, marks, stops, depth, starts_on_land[rim])
+    arrangement.add_dividers(rim, marks, stops, depth, starts_on_land[rim])
   }
 
-  arrangement.piece_count = arrangement.edges.size
-  arrangement.deepest = arrangement.edges.max_by(edge => edge.inner_depth)?.inner_depth else 0
-  if land is not none {
-    arrangement.add_clockwise_edges()
-    arrangement.add_legs()
-  }
-
+  arrangement.deepest = arrangement.dividers.max_by(one => one.inner_depth)?.inner_depth else 0
+  if land is not none { arrangement.add_legs() }
   arrangement
 }
 
@@ -371,9 +384,9 @@ fn Arrangement.tell_larger_rims(
   }
 }
 
-// Tells each disk which of the rim's edges, which are about to be added, lie in it. Returns how
-// many other disks cover the place where a walk around the rim starts. `entered_at` keeps the edge
-// at which each disk was last entered, by this rim or an earlier one.
+// Tells each disk which of the rim's dividers, which are about to be added, lie in it. Returns how
+// many other disks cover the place where a walk around the rim starts. `entered_at` keeps the
+// divider at which each disk was last entered, by this rim or an earlier one.
 fn Arrangement.note_covers(
   edit self,
   rim: Int,
@@ -382,21 +395,21 @@ fn Arrangement.note_covers(
   containers: [Int],
   edit entered_at: [Int],
 ) -> Int {
-  whole = Span { from: @edges.size, to: @edges.size + stops.size }
+  whole = Span { from: @dividers.size, to: @dividers.size + stops.size }
   @rims[rim].covered.push(whole)
   for other in containers { @rims[other].covered.push(whole) }
 
   var around_start = List<Int>()
   for at, stop in stops {
-    edge = whole.from + at
+    divider = whole.from + at
     for mark in marks[stop.marks.from..stop.marks.to] {
       :rim(other) = mark.other else continue
-      if mark.contact == :enters { entered_at[other] = edge }
+      if mark.contact == :enters { entered_at[other] = divider }
       if mark.contact != :leaves { continue }
 
       // If the walk leaves a disk that it hasn't entered, it started in that disk.
       if entered_at[other] < whole.from { around_start.push(other) }
-      @rims[other].covered.push(Span { from: max(entered_at[other], whole.from), to: edge })
+      @rims[other].covered.push(Span { from: max(entered_at[other], whole.from), to: divider })
     }
   }
 
@@ -409,7 +422,7 @@ fn Arrangement.note_covers(
 }
 
 // Walks once around a rim, from a place that `start_depth` other disks cover.
-fn Arrangement.add_edges(
+fn Arrangement.add_dividers(
   edit self,
   rim: Int,
   marks: [Mark],
@@ -428,12 +441,16 @@ fn Arrangement.add_edges(
 
     is_last = at == stops.size - 1
     next = stops[if is_last { 0 } else { at + 1 }]
-    @edges.push(Edge {
+    edge = @add_edge(Edge {
       course: :counterclockwise(rim),
       from: stop.vertex,
       to: next.vertex,
       start_angle: stop.angle,
       end_angle: if is_last { next.angle + tau } else { next.angle },
+    })
+
+    @dividers.push(Divider {
+      edge,
       outer_depth: if on_land == 1 { depth } else { 0 },
       inner_depth: if on_land == 1 { depth + @rims[rim].disks.size } else { 0 },
     })

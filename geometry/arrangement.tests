@@ -5,10 +5,10 @@ import ./plots { Polygon, box, is_in_plot, land_of, yard }
 import ./samples { awkward, circles, crowd, rosette }
 
 fn depths(triples: [(Int, Int, Int)]) -> List<(Int, Int)> {
-  Arrangement(circles(triples)).edges.map(edge => (edge.outer_depth, edge.inner_depth))
+  Arrangement(circles(triples)).dividers.map(one => (one.outer_depth, one.inner_depth))
 }
 
-test "each piece of a rim knows how deep it lies" {
+test "each divider of a rim knows how deep it lies" {
   expect depths([(0, 0, 5)]) == [(0, 1)]
   expect depths([(0, 0, 5), (0, 0, 5)]) == [(0, 2)]
   expect depths([(0, 0, 5), (1, 0, 2)]) == [(1, 2), (0, 1)]
@@ -41,7 +41,9 @@ fn expect_sound(all: [Circle]) {
     arrangement.vertices.size,
     at => center(arrangement.anchor(at)) + arrangement.vertices[at].offset,
   )
-  for edge in arrangement.edges {
+  expect arrangement.dividers.size == arrangement.edges.size
+  for divider in arrangement.dividers {
+    edge = arrangement.edges[divider.edge]
     circle = arrangement.rims[rim_of(edge)].circle
     expect edge.end_angle - edge.start_angle > 1e-9
     expect (point_at(circle, edge.start_angle) - places[edge.from]).length() < 1e-12
@@ -50,8 +52,8 @@ fn expect_sound(all: [Circle]) {
     middle = point_at(circle, (edge.start_angle + edge.end_angle) / 2.0)
     covering =
       all.count(other => other != circle and (middle - center(other)).length() < F64(other.radius))
-    expect edge.outer_depth == covering
-    expect edge.inner_depth == covering + all.count(other => other == circle)
+    expect divider.outer_depth == covering
+    expect divider.inner_depth == covering + all.count(other => other == circle)
   }
 }
 
@@ -75,7 +77,9 @@ fn expect_true_order(all: [Circle]) {
 
     if wanted.is_empty() { wanted.push(fine.of(0)) }
     wanted.sort_with((a, b) => a.compare(b) < 0)
-    edges = arrangement.edges.filter(edge => rim_of(edge) == index)
+    edges = arrangement.dividers
+      .map(divider => arrangement.edges[divider.edge])
+      .filter(edge => rim_of(edge) == index)
     expect edges.size == wanted.size
     for at, edge in edges {
       expect fine.is_noise(true_place(arrangement, index, edge.from).angle().sub(wanted[at]))
@@ -130,25 +134,29 @@ fn is_covered(circle: Circle, point: Vector) -> Bool {
   (point - center(circle)).length() < F64(circle.radius)
 }
 
+fn depth_at(polygons: [Polygon], all: [Circle], point: Vector) -> Int {
+  if not is_in_plot(polygons, point.x, point.y) { return 0 }
+  all.count(circle => is_covered(circle, point))
+}
+
 fn expect_sound_on(polygons: [Polygon], all: [Circle]) {
   arrangement = Arrangement(all, land_of(polygons))
-  for index, edge in arrangement.edges {
-    if index >= arrangement.piece_count and edge.course is :straight(_) { continue }
-    (middle, inward) = middle_of(arrangement, edge)
-    depths = [middle - inward, middle + inward].map(point => {
-      if is_in_plot(polygons, point.x, point.y) {
-        all.count(circle => is_covered(circle, point))
-      } else {
-        0
-      }
-    })
-
-    expect depths == [edge.outer_depth, edge.inner_depth]
-    if edge.course is :clockwise(_) { continue }
+  for index, divider in arrangement.dividers {
+    (middle, inward) = middle_of(arrangement, arrangement.edges[divider.edge])
+    expect depth_at(polygons, all, middle - inward) == divider.outer_depth
+    expect depth_at(polygons, all, middle + inward) == divider.inner_depth
     for rim in arrangement.rims {
       expect rim.covered.count(span => span.from <= index < span.to)
         == Int(is_covered(rim.circle, middle + inward))
     }
+  }
+
+  // A clockwise leg is in the layers that are short on its left, and covered on its right.
+  for leg in arrangement.short_legs {
+    if arrangement.edges[leg.edge].course is :straight(_) { continue }
+    (middle, inward) = middle_of(arrangement, arrangement.edges[leg.edge])
+    expect depth_at(polygons, all, middle + inward) == leg.layers.from
+    expect depth_at(polygons, all, middle - inward) == leg.layers.to
   }
 
   // No point is two vertices.
@@ -161,7 +169,7 @@ fn expect_sound_on(polygons: [Polygon], all: [Circle]) {
   }
 }
 
-test "on land, each edge knows the depths beside it and the disks over it" (seed: u64) {
+test "on land, each divider knows the depths beside it and the disks over it" (seed: u64) {
   expect_sound_on(yard(seed), crowd(seed))
 }
 
@@ -173,21 +181,25 @@ test "each layer follows every border in legs that end just where something meet
   seed: u64,
 ) {
   arrangement = Arrangement(crowd(seed), land_of(yard(seed)))
-  pieces = arrangement.edges[..arrangement.piece_count]
-  straight = pieces.filter(edge => edge.course is :straight(_))
+  (edges, node_count) = (arrangement.edges, arrangement.nodes.size)
+  straight = arrangement.dividers.filter(one => edges[one.edge].course is :straight(_))
+  arcs = arrangement.dividers.filter(one => edges[one.edge].course is not :straight(_))
   for layer in 0..=arrangement.deepest {
-    met = Set.of(
-      pieces[straight.size..]
-        .filter(arc => arc.outer_depth <= layer < arc.inner_depth)
-        .flat_map(arc => [arc.from, arc.to])
-    )
-    legs = arrangement.legs
-      .filter(leg => leg.layers.from <= layer < leg.layers.to)
-      .map(leg => arrangement.edges[leg.edge])
-    firsts = straight.filter(edge => edge.from < arrangement.nodes.size or met.has(edge.from))
-    lasts = straight.filter(edge => edge.to < arrangement.nodes.size or met.has(edge.to))
-    expect legs.map(edge => (edge.from, edge.course, edge.inner_depth > layer))
-      == firsts.map(edge => (edge.from, edge.course, edge.inner_depth > layer))
-    expect legs.map(edge => edge.to) == lasts.map(edge => edge.to)
+    met = Set.of(arcs
+      .filter(arc => arc.outer_depth <= layer < arc.inner_depth)
+      .flat_map(arc => [edges[arc.edge].from, edges[arc.edge].to]))
+    for (legs, is_deep) in [(arrangement.covered_legs, true), (arrangement.short_legs, false)] {
+      followed = legs
+        .filter(leg => leg.layers.from <= layer < leg.layers.to)
+        .map(leg => edges[leg.edge])
+        .filter(edge => edge.course is :straight(_))
+      parts =
+        straight.filter(one => (one.inner_depth > layer) == is_deep).map(one => edges[one.edge])
+      firsts = parts.filter(edge => edge.from < node_count or met.has(edge.from))
+      lasts = parts.filter(edge => edge.to < node_count or met.has(edge.to))
+      expect followed.map(edge => (edge.from, edge.course))
+        == firsts.map(edge => (edge.from, edge.course))
+      expect followed.map(edge => edge.to) == lasts.map(edge => edge.to)
+    }
   }
 }

@@ -3,6 +3,7 @@
 import ./arrangement { Arrangement, Course, Curve, Edge }
 import ./circle { relation }
 import ./meeting { angle_doubt }
+import ./span { Span }
 
 // Indexes of edges, each of which starts where the one before it ends. No vertex is passed twice.
 pub type Cycle = List<Int>
@@ -11,16 +12,8 @@ pub type Cycle = List<Int>
 // A leg, or an edge of identical disks, can be in several.
 pub fn edges_by_depth(arrangement: Arrangement) -> List<List<Int>> {
   var layers = List.filled(arrangement.deepest, List<Int>())
-  for leg in arrangement.legs {
-    end = min(leg.layers.to, arrangement.edges[leg.edge].inner_depth)
-    for layer in leg.layers.from..end { layers[layer].push(leg.edge) }
-  }
-
-  for index, edge in arrangement.edges {
-    if edge.course is :straight(_) { continue }
-    for layer in edge.outer_depth..edge.inner_depth { layers[layer].push(index) }
-  }
-
+  for leg in arrangement.covered_legs { add_to(edit layers, leg.layers, leg.edge) }
+  for arc in arrangement.rim_dividers() { add_to(edit layers, arc.layers(), arc.edge) }
   layers
 }
 
@@ -28,16 +21,12 @@ pub fn edges_by_depth(arrangement: Arrangement) -> List<List<Int>> {
 // less deep.
 pub fn short_edges_by_depth(arrangement: Arrangement) -> List<List<Int>> {
   var layers = List.filled(arrangement.deepest + 1, List<Int>())
-  for leg in arrangement.legs {
-    start = max(leg.layers.from, arrangement.edges[leg.edge].inner_depth)
-    for layer in start..leg.layers.to { layers[layer].push(leg.edge) }
-  }
-
-  for index, edge in arrangement.edges {
-    for layer in edge.inner_depth..edge.outer_depth { layers[layer].push(index) }
-  }
-
+  for leg in arrangement.short_legs { add_to(edit layers, leg.layers, leg.edge) }
   layers
+}
+
+fn add_to(edit layers: [List<Int>], span: Span, edge: Int) {
+  for layer in span.from..span.to { layers[layer].push(edge) }
 }
 
 // Scratch space for tracing one layer after another.

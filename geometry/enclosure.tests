@@ -35,13 +35,14 @@ fn turn_along(arrangement: Arrangement, edge: Edge, watcher: fine.Point) -> Inte
 }
 
 // Returns the vertex that an edge starts at, and any that it passes because it joins several
-// pieces.
+// dividers.
 fn vertices_on(arrangement: Arrangement, edge: Edge) -> List<Int> {
   if edge.course is not :straight(_) { return [edge.from] }
   var found: List<Int> = [edge.from]
-  for piece in arrangement.edges[..arrangement.piece_count] {
-    if piece.course == edge.course and found.last() == piece.from and piece.to != edge.to {
-      found.push(piece.to)
+  for divider in arrangement.dividers {
+    part = arrangement.edges[divider.edge]
+    if part.course == edge.course and found.last() == part.from and part.to != edge.to {
+      found.push(part.to)
     }
   }
 

@@ -5,32 +5,32 @@ import ./area
 import ./arrangement { Arrangement }
 import ./span { Span }
 
-// Returns, for each depth from 1 up, the pieces that have ground of just that depth beside them.
-// Each list is in order.
-pub fn pieces_by_depth(arrangement: Arrangement) -> List<List<Int>> {
-  var pieces = List.filled(arrangement.deepest, List<Int>())
-  for index, edge in arrangement.edges[..arrangement.piece_count] {
-    if edge.inner_depth > 0 { pieces[edge.inner_depth - 1].push(index) }
-    if edge.outer_depth > 0 { pieces[edge.outer_depth - 1].push(index) }
+// Returns, for each depth from 1 up, the indexes of the dividers that have ground of just that
+// depth beside them. Each list is in order.
+pub fn dividers_by_depth(arrangement: Arrangement) -> List<List<Int>> {
+  var by_depth = List.filled(arrangement.deepest, List<Int>())
+  for index, divider in arrangement.dividers {
+    if divider.inner_depth > 0 { by_depth[divider.inner_depth - 1].push(index) }
+    if divider.outer_depth > 0 { by_depth[divider.outer_depth - 1].push(index) }
   }
 
-  pieces
+  by_depth
 }
 
-// `pieces` is what `pieces_by_depth` returns.
-pub fn loss(arrangement: Arrangement, pieces: [List<Int>], rim: Int, depth: Int) -> F64 {
-  if depth > pieces.size { return 0.0 }
-  edges = arrangement.edges
+// `by_depth` is what `dividers_by_depth` returns.
+pub fn loss(arrangement: Arrangement, by_depth: [List<Int>], rim: Int, depth: Int) -> F64 {
+  if depth > by_depth.size { return 0.0 }
 
-  // The ground lies on the left of the edges that have this depth inside them, and on the right of
-  // those that have it outside them. What's outside the disk's own rim isn't in the disk.
+  // The ground lies on the left of the dividers that have this depth inside them, and on the right
+  // of those that have it outside them. What's outside the disk's own rim isn't in the disk.
   var forward = List<Int>(), backward = List<Int>()
   for span in arrangement.rims[rim].covered {
-    for edge in part_within(pieces[depth - 1], span) {
-      if edges[edge].inner_depth == depth {
-        forward.push(edge)
-      } else if edges[edge].course != :counterclockwise(rim) {
-        backward.push(edge)
+    for index in part_within(by_depth[depth - 1], span) {
+      divider = arrangement.dividers[index]
+      if divider.inner_depth == depth {
+        forward.push(divider.edge)
+      } else if arrangement.edges[divider.edge].course != :counterclockwise(rim) {
+        backward.push(divider.edge)
       }
     }
   }
@@ -38,7 +38,7 @@ pub fn loss(arrangement: Arrangement, pieces: [List<Int>], rim: Int, depth: Int)
   area.enclosed(arrangement, forward, backward).area
 }
 
-fn part_within(edges: [Int], span: Span) -> [Int] {
-  rest = edges[edges.partition_point(edge => edge < span.from)..]
-  rest[..rest.find_where(edge => edge >= span.to) else rest.size]
+fn part_within(indexes: [Int], span: Span) -> [Int] {
+  rest = indexes[indexes.partition_point(index => index < span.from)..]
+  rest[..rest.find_where(index => index >= span.to) else rest.size]
 }
