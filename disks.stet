@@ -2,12 +2,13 @@
 
 pub module
 
-part outline, patches, plot
+part outline, patches, plot, plot_outline
 
 import math { exact_sum, sum_of, tau }
 import ./geometry/area { Measure }
 import ./geometry/arrangement { Arrangement, Edge }
 import ./geometry/circle { Circle }
+import ./geometry/corners
 import ./geometry/cycles { Cycle, Tracer }
 import ./geometry/holes
 import ./geometry/land { Land }
