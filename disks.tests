@@ -24,3 +24,10 @@ test "a refusal names the label" {
 test "areas that are each off by a billionth are still put in order" {
   expect in_depth_order([5.0, 2.0, 2.000_000_004, 1.0]) == [5.0, 2.000_000_004, 2.000_000_004, 1.0]
 }
+
+test "so are short areas, which start with any that are 0 and never pass the whole" {
+  expect short_in_depth_order([0.0, 0.0, 2.000_000_004, 2.0, 5.000_000_001], 2, 5.0)
+    == [0.0, 0.0, 2.000_000_004, 2.000_000_004, 5.0, 5.0]
+  expect short_in_depth_order([0.0], 1, 5.0) == [0.0, 5.0]
+    and short_in_depth_order([], 0, 0.0) == [0.0]
+}

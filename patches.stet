@@ -6,7 +6,7 @@ part of disks
 // Returns the total area of the patches that `short_outline(depth, minimum)` leaves out.
 pub fn PlotCoverage.left_out_area(self, depth: Depth = 1, minimum: F64 = 0.0) -> F64 {
   if not minimum > 0.0 { return 0.0 }
-  boundaries = @short_boundaries_at(depth)
+  boundaries = @short_boundaries[@layer_at(depth)]
   areas = patch_areas(@covered.arrangement, boundaries)
 
   // Rounding mustn't take a part above the whole, or leave the whole looking like a part.

@@ -45,12 +45,18 @@ pub fn Plot.area(self) -> F64 { @whole_area }
 pub type PlotCoverage {
   covered: Coverage,
   whole_area: F64,
-  // This has an item for each depth from 1 up, and a last one for the whole plot.
+  // These have an item for each depth from 1 up, and a last one for the whole plot.
   short_boundaries: List<List<Boundary>>,
-  // These run from the deepest depth back to the shallowest that has any short ground.
   short_areas: List<F64>,
 }
-  claim never_grows(@short_areas) and @whole_area >= 0.0
+  claim @short_areas.size == @covered.max_depth() + 1 and rises_to(@short_areas, @whole_area)
+
+// The areas are never negative, never shrink, and end at the whole.
+spec fn rises_to(areas: [F64], whole: F64) -> Bool {
+  areas.size > 0 and identical(areas[areas.size - 1], whole) and every deep in 0..areas.size {
+    areas[deep] >= 0.0 and every shallow in 0..deep { areas[shallow] <= areas[deep] }
+  }
+}
 
 // Works out what the disks cover of a plot. Each needs a label of its own, and may lie anywhere.
 pub fn cover_plot(disks: [Disk], plot: Plot) -> PlotCoverage fails DuplicateLabel {
@@ -67,10 +73,31 @@ pub fn cover_plot(disks: [Disk], plot: Plot) -> PlotCoverage fails DuplicateLabe
     }
   }
 
-  fully_covered = layers[..covered.max_depth()].partition_point(layer => layer.is_empty())
-  short_areas = in_depth_order(measured[fully_covered..covered.max_depth()].reversed())
+  deepest = covered.max_depth()
+  fully_covered = layers[..deepest].partition_point(layer => layer.is_empty())
+  short_areas = short_in_depth_order(measured[..deepest], fully_covered, plot.area())
   PlotCoverage { covered, whole_area: plot.area(), short_boundaries, short_areas }
 }
+
+// Does for short areas what `in_depth_order` does for covered ones, and adds the whole plot's after
+// them. The first `fully_covered` depths have no short ground.
+fn short_in_depth_order(measured: [F64], fully_covered: Size, whole: F64) -> List<F64> {
+  require fully_covered <= measured.size, whole >= 0.0
+
+  claim result.size == measured.size + 1 and rises_to(result, whole)
+
+  // Short ground grows with depth, so it's in the order of covered ground when it's read backward.
+  var areas = List.filled(fully_covered, 0.0)
+  for area in reverse in_depth_order(measured[fully_covered..].reversed()) {
+    areas.push(min(area, whole))  // Rounding mustn't take a part above the whole.
+  }
+
+  areas.push(whole)
+  areas
+}
+
+// Returns a depth's index in the lists of short ground. The last is for any beyond the deepest.
+fn PlotCoverage.layer_at(self, depth: Depth) -> Int { min(depth - 1, @max_depth()) }
 
 // Returns the most disks that cover any patch of the plot.
 pub fn PlotCoverage.max_depth(self) -> Size { @covered.max_depth() }
@@ -78,19 +105,12 @@ pub fn PlotCoverage.max_depth(self) -> Size { @covered.max_depth() }
 // Returns the area of the plot that's covered by at least `depth` disks.
 pub fn PlotCoverage.area(self, depth: Depth = 1) -> F64 {
   // Rounding mustn't take a part above the whole, or leave the whole looking like a part.
-  if @is_all_covered(depth) { @whole_area } else { min(@covered.area(depth), @whole_area) }
+  if @short_area(depth) == 0.0 { @whole_area } else { min(@covered.area(depth), @whole_area) }
 }
 
 // Returns the area of the plot that's covered by fewer than `depth` disks. At depth 1 that's the
 // dry ground.
-pub fn PlotCoverage.short_area(self, depth: Depth = 1) -> F64 {
-  if depth > @max_depth() { return @whole_area }
-  if @is_all_covered(depth) { 0.0 } else { min(@short_areas[@max_depth() - depth], @whole_area) }
-}
-
-fn PlotCoverage.is_all_covered(self, depth: Depth) -> Bool {
-  depth <= @max_depth() - @short_areas.size
-}
+pub fn PlotCoverage.short_area(self, depth: Depth = 1) -> F64 { @short_areas[@layer_at(depth)] }
 
 // Returns how much `area(depth)` would shrink if this disk alone were removed, or none if no disk
 // has the label.

@@ -48,14 +48,10 @@ pub fn PlotCoverage.outline(self, depth: Depth = 1) -> List<PlotLoop> {
 // its holes. Their arcs run clockwise. A patch is left out, along with its holes, if its area falls
 // short of `minimum` by more than two billionths of it.
 pub fn PlotCoverage.short_outline(self, depth: Depth = 1, minimum: F64 = 0.0) -> List<PlotLoop> {
-  boundaries = @short_boundaries_at(depth)
+  boundaries = @short_boundaries[@layer_at(depth)]
   loops = @loops_of(boundaries)
   if not minimum > 0.0 { return loops }
   kept(loops, patch_areas(@covered.arrangement, boundaries), minimum)
-}
-
-fn PlotCoverage.short_boundaries_at(self, depth: Depth) -> [Boundary] {
-  @short_boundaries[min(depth - 1, @max_depth())]
 }
 
 fn PlotCoverage.loops_of(self, boundaries: [Boundary]) -> List<PlotLoop> {
