@@ -1,5 +1,11 @@
-// Measures the ground that edges enclose: the polygon of their chords, plus the segment of a disk
-// that lies between each chord and its edge.
+// Measures the ground that edges enclose. That's the polygon of their chords, plus the segment of a
+// disk that lies between each chord and its edge. So each edge adds one term to the area.
+//
+// An area is tried in up to three ways, each slower than the last, until its error bound is within
+// `tolerance` of it:
+// 1. In floats, from the vertices' own offsets. That's nearly always enough.
+// 2. In floats, from pins (pin.stet). They're enough if only the disks' size spoiled the first try.
+// 3. In big integers (precise.stet), which can measure any ground, however thin.
 
 import math { exact_sum, sum_of }
 import ./arrangement { Arrangement, Edge }
@@ -25,12 +31,11 @@ pub fn enclosed(arrangement: Arrangement, forward: [Int], backward: [Int] = []) 
   // Measuring from a vertex keeps the terms small, wherever the disks are.
   first = forward.first() else backward.first() else return Measure { area: 0.0, error: 0.0 }
   origin = arrangement.edges[first].from
-  rough = estimate(arrangement, origin, forward, backward)
+  rough = float_estimate(arrangement, origin, forward, backward)
   if rough.is_good() { rough } else { measure_again(arrangement, origin, forward, backward) }
 }
 
-// Pins are enough if it was only the size of the disks that spoiled a measure, and cost far less
-// than measuring every edge in big integers.
+// Makes the second try, and the third if that isn't enough.
 fn measure_again(
   arrangement: Arrangement,
   origin: Int,
@@ -56,12 +61,28 @@ pub fn total(arrangement: Arrangement, layer: [Int], parts: [Measure]) -> F64 {
   }
 }
 
-// Measures a closed boundary in floats.
-fn estimate(arrangement: Arrangement, origin: Int, forward: [Int], backward: [Int]) -> Measure {
-  add_up(forward, backward, edge => swept_from(arrangement, origin, arrangement.edges[edge]))
+// The first try.
+fn float_estimate(
+  arrangement: Arrangement,
+  origin: Int,
+  forward: [Int],
+  backward: [Int],
+) -> Measure {
+  add_up(forward, backward, edge => float_term(arrangement, origin, arrangement.edges[edge]))
 }
 
-// Does the same from pins, which are as accurate as vertices on a rim of radius 1.
+// Returns an edge's term, with its ends placed by their own offsets.
+fn float_term(arrangement: Arrangement, origin: Int, edge: Edge) -> Measure {
+  lever = between(arrangement, origin, edge.from)
+  chord = between(arrangement, edge.from, edge.to)
+  end_radii = anchor_radius(arrangement, edge.from) + anchor_radius(arrangement, edge.to)
+  edge_term(arrangement, edge, lever, chord, end_radii, anchor_radius(arrangement, origin))
+}
+
+// A pin is as accurate as a vertex on a rim of this radius.
+const pin_radius = 1.0
+
+// The second try.
 fn pinned_estimate(
   arrangement: Arrangement,
   origin: Int,
@@ -75,22 +96,22 @@ fn pinned_estimate(
     start = if edge.from == reached { end } else { Pin(arrangement, edge.from) }
     end = if edge.to == origin { home } else { Pin(arrangement, edge.to) }
     reached = edge.to
-    swept(arrangement, edge, home.to(start), start.to(end), 2.0, 1.0)
+    edge_term(arrangement, edge, home.to(start), start.to(end), pin_radius + pin_radius, pin_radius)
   })
 }
 
 // `term_of` returns an edge's part of the area, and its part of the error.
-fn add_up(forward: [Int], backward: [Int], term_of: fn(Int) -> (F64, F64)) -> Measure {
+fn add_up(forward: [Int], backward: [Int], term_of: fn(Int) -> Measure) -> Measure {
   // What each addition rounds away is kept in `lost`. Otherwise the error would grow with the
   // number of edges, and a long ring of ordinary disks would need big integers.
   var area = 0.0, lost = 0.0, error = 0.0
   for (edges, direction) in [(forward, 1.0), (backward, -1.0)] {
     for index in edges {
-      (term, term_error) = term_of(index)
-      (sum, rest) = split_sum(area, direction * term)
+      term = term_of(index)
+      (sum, rest) = split_sum(area, direction * term.area)
       area = sum
       lost += rest
-      error += term_error + rounding * lost.abs()
+      error += term.error + rounding * lost.abs()
     }
   }
 
@@ -104,24 +125,34 @@ fn split_sum(a: F64, b: F64) -> (F64, F64) {
   (sum, (a - (sum - from_b)) + (b - from_b))
 }
 
-// Returns the signed area that a line from `origin` sweeps as its other end follows the edge, and a
-// limit on how much the edge adds to a whole boundary's error.
-fn swept_from(arrangement: Arrangement, origin: Int, edge: Edge) -> (F64, F64) {
-  lever = between(arrangement, origin, edge.from)
-  chord = between(arrangement, edge.from, edge.to)
-  reach = offset_size(arrangement, edge.from) + offset_size(arrangement, edge.to)
-  swept(arrangement, edge, lever, chord, reach, offset_size(arrangement, origin))
-}
+// The next three count how many times `rounding` a term can be off by. They're worked out roughly
+// and rounded up, and area.tests compares the bound that they give with the true error.
 
-// `reach` adds up the radii that the edge's ends are placed by, and `origin_reach` is the origin's.
-inline fn swept(
+// A vertex is off by up to 1e-15 of its anchor's radius, which is 9 roundings. The rest allows for
+// subtracting one offset from another.
+const vertex_roundings = 16.0
+
+// The triangle's area is rounded about once each in the lever, the chord and their cross product,
+// and once more when the segment is added.
+const triangle_roundings = 4.0
+
+// A long edge's sweep is the difference of two angles that are each off by up to 3e-15, so it's off
+// by about 60 roundings. The segment is most sensitive to that at a sweep of 1, where it changes by
+// 3 parts for each radian. That makes about 200, and this is over twice as many.
+const segment_roundings = 512.0
+
+// Returns an edge's signed part of the area, and a limit on how much it adds to a whole boundary's
+// error. That part is the triangle from the origin to the chord, plus the segment. `lever` leads
+// from the origin to the edge's start. The radii are those of the anchors of both ends added
+// together, and of the origin's anchor.
+inline fn edge_term(
   arrangement: Arrangement,
   edge: Edge,
   lever: Vector,
   chord: Vector,
-  reach: F64,
-  origin_reach: F64,
-) -> (F64, F64) {
+  end_radii: F64,
+  origin_radius: F64,
+) -> Measure {
   length = chord.length()
   segment = match edge.course {
     :counterclockwise(rim) => segment_of(edge, F64(arrangement.rims[rim].circle.radius), length)
@@ -131,17 +162,17 @@ inline fn swept(
 
   // A misplaced vertex is misplaced alike for both its edges, so it only moves the area by a strip
   // along them. It's the rounding of the chord itself that grows with the lever.
-  drift = 16.0 * rounding * (reach + origin_reach)
-  lever_error = lever.length() * rounding * (reach + 4.0 * length)
-  error = drift * (length + drift) + lever_error + 512.0 * rounding * segment.abs()
-  (lever.cross(chord) / 2.0 + segment, error)
+  drift = vertex_roundings * rounding * (end_radii + origin_radius)
+  lever_error = lever.length() * rounding * (end_radii + triangle_roundings * length)
+  error = drift * (length + drift) + lever_error + segment_roundings * rounding * segment.abs()
+  Measure { area: lever.cross(chord) / 2.0 + segment, error }
 }
 
 fn segment_of(edge: Edge, radius: F64, chord: F64) -> F64 {
-  radius * radius * angle_less_sine(sweep(edge, radius, chord)) / 2.0
+  radius * radius * angle_less_sine(central_angle(edge, radius, chord)) / 2.0
 }
 
-fn offset_size(arrangement: Arrangement, vertex: Int) -> F64 {
+fn anchor_radius(arrangement: Arrangement, vertex: Int) -> F64 {
   F64(arrangement.anchor(vertex).radius)
 }
 
@@ -152,14 +183,14 @@ fn between(arrangement: Arrangement, from: Int, to: Int) -> Vector {
     + (arrangement.vertices[to].offset - arrangement.vertices[from].offset)
 }
 
-// Returns the angle that an edge of a rim turns through.
+// Returns the angle that an edge of a rim turns through, which an `Arc` calls its sweep.
 pub fn sweep_of(arrangement: Arrangement, rim: Int, edge: Edge) -> F64 {
   radius = F64(arrangement.rims[rim].circle.radius)
-  sweep(edge, radius, between(arrangement, edge.from, edge.to).length())
+  central_angle(edge, radius, between(arrangement, edge.from, edge.to).length())
 }
 
 // A short edge's chord gives its angle more precisely than the difference of two angles does.
-fn sweep(edge: Edge, radius: F64, chord: F64) -> F64 {
+fn central_angle(edge: Edge, radius: F64, chord: F64) -> F64 {
   difference = (edge.end_angle - edge.start_angle).abs()
   if difference < 1.0 { 2.0 * (chord / (2.0 * radius)).asin() } else { difference }
 }

@@ -23,7 +23,7 @@ fn expect_honest_bounds(all: [Circle], land: Land? = none) {
 
       // The further away the origin is, the more the lever matters.
       for origin in 0..arrangement.vertices.size {
-        rough = estimate(arrangement, origin, boundary, [])
+        rough = float_estimate(arrangement, origin, boundary, [])
         expect (rough.area - truth).abs() <= rough.error
       }
 
@@ -76,7 +76,7 @@ test "that holds for a speck whose corners floats put at one place" {
   ]))
 }
 
-// Seen from its own start, an edge sweeps just its segment. So no other edge's slack can cover it.
+// Seen from its own start, an edge adds just its segment. So no other edge's slack can cover it.
 fn expect_honest_segments(all: [Circle]) {
   arrangement = Arrangement(all)
   for edge in arrangement.edges {
@@ -86,8 +86,8 @@ fn expect_honest_segments(all: [Circle]) {
     radius = fine.whole(arrangement.rims[rim_of(edge)].circle.radius)
     sector = radius.mul(radius).mul(if turn.sign() > 0 { turn } else { turn.add(fine.tau) })
     triangle = start.x.mul(end.y).sub(start.y.mul(end.x)).shr(fine.places)
-    (segment, error) = swept_from(arrangement, edge.from, edge)
-    expect fine.miss(2.0 * segment, sector.sub(triangle)) <= 2.0 * error
+    segment = float_term(arrangement, edge.from, edge)
+    expect fine.miss(2.0 * segment.area, sector.sub(triangle)) <= 2.0 * segment.error
   }
 }
 
@@ -107,6 +107,6 @@ test "rounding doesn't build up along a long boundary" {
   // Each disk after the first adds a whole one, less the lens that it shares.
   disk = 25.0 * math.pi
   truth = disk + 2_999.0 * (disk - (50.0 * F64(4).atan2(3.0) - 24.0))
-  rough = estimate(arrangement, 0, boundary, [])
+  rough = float_estimate(arrangement, 0, boundary, [])
   expect (rough.area - truth).abs() <= 2e-15 * truth
 }
