@@ -92,13 +92,21 @@ fn small_angle(sine_times_cosine: Integer, sine_squared: Integer, bits: Size) ->
 
 const finest = precisions[precisions.size - 1]
 
-// At an eighth of a turn, the sine times the cosine is a half, and so is the sine squared.
-const eighth_turn = small_angle(one(finest - 1), one(finest - 1), finest)
+// This is Machin's formula. Its two small angles take far fewer terms than an eighth of a turn
+// does.
+const eighth_turn = angle_of_slope(5).mul_int(4).sub(angle_of_slope(239))
+
+// Returns the angle of a slope of 1 in n, to the finest precision.
+fn angle_of_slope(n: Int) -> Integer {
+  length_squared = Integer.from_int(n * n + 1)
+  sine_times_cosine = divide(one(finest).mul_int(n), length_squared)
+  small_angle(sine_times_cosine, divide(one(finest), length_squared), finest)
+}
 
 fn quarter_turn(bits: Size) -> Integer { eighth_turn.shl(1).shr(finest - bits) }
 
 fn one(bits: Size) -> Integer { Integer.from_int(1).shl(bits) }
 
 fn divide(a: Integer, b: Integer) -> Integer {
-  (a.div_rem_floor(b) else panic("a radius isn't 0")).quotient
+  (a.div_rem_floor(b) else panic("no divisor here is 0")).quotient
 }

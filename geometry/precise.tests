@@ -9,6 +9,15 @@ import ./side { Corner }
 
 expect quarter_turn(256).divide_to_float(one(255)) == pi
 
+test "Machin's formula agrees with the series for an eighth of a turn itself, at every precision" {
+  // There, the sine times the cosine is a half, and so is the sine squared.
+  summed = small_angle(one(finest - 1), one(finest - 1), finest)
+  expect eighth_turn.sub(summed).magnitude.bit_length() <= 12
+  for bits in precisions[..precisions.size - 1] {
+    expect quarter_turn(bits) == summed.shl(1).shr(finest - bits)
+  }
+}
+
 fn expect_agreement(circles: [Circle]) {
   arrangement = Arrangement(circles)
   var tracer = Tracer(arrangement)
