@@ -123,7 +123,7 @@ pub proof fn inside_means_inside(small: Circle, large: Circle, x: Int, y: Int) {
   }
 }
 
-// If (x1, y1) is at most r long, and (x2, by) at most s, then their sum is at most r + s long.
+// If (x1, y1) is at most r long, and (x2, y2) at most s, then their sum is at most r + s long.
 proof fn triangle_inequality(x1: Int, y1: Int, r: Int, x2: Int, y2: Int, s: Int) {
   require r >= 0, s >= 0, x1 * x1 + y1 * y1 <= r * r, x2 * x2 + y2 * y2 <= s * s
 
