@@ -1,4 +1,5 @@
-// The cases that were given with the request for a minimum area, and others with known answers.
+// Small plots with known answers, for which patches a minimum area keeps and how much it leaves
+// out.
 
 import disks { PlotCoverage, PlotLoop }
 import ../geometry/plots { box, moat }

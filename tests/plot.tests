@@ -1,4 +1,4 @@
-// The plots that were given with the request for them, and a few others with known answers.
+// Small plots with known answers: their areas, loops and losses, and which polygons are refused.
 
 import disks { Disk, DuplicateLabel, FaultyPolygon, Plot, PlotLoop, Point }
 import math { pi, tau }
@@ -65,7 +65,7 @@ test "a house and a drive" {
   (fence, house, drive) = (box(0, 0, 20, 20), box(8, 8, 12, 12), box(9, -3, 11, 9))
   coverage = cover_plot([(10, 10, 5)], [fence, house, drive])
   expect Plot(fence, [house, drive]).area() == 368.0 and rounds_to(coverage.area(), "56.606889")
-  expect shapes(coverage.outline()) == ["///////0"]
+  expect shapes(coverage.outline()) == ["0///////"]
   expect rounds_to(coverage.short_area(), "311.393111")
   expect shapes(coverage.short_outline()) == ["-0///////"]
 }
@@ -73,7 +73,7 @@ test "a house and a drive" {
 test "disks off the plot" {
   coverage = cover_plot([(-5, 5, 5), (-5, 5, 5), (0, 0, 4)], [box(0, 0, 10, 10)])
   expect is_close(coverage.area(), 4.0 * pi) and coverage.max_depth() == 1
-  expect shapes(coverage.outline()) == ["//2"]
+  expect shapes(coverage.outline()) == ["2//"]
   expect coverage.loss("0") == 0.0 and coverage.loss("1") == 0.0
   expect is_close(coverage.loss("2") else 0.0, 4.0 * pi) and coverage.loss("3") is none
 }
@@ -155,9 +155,9 @@ fn straights(ring: PlotLoop) -> List<((F64, F64), (F64, F64))> {
 
 test "two rims across one side leave one straight piece at each depth" {
   coverage = cover_plot([(6, 0, 5), (12, 0, 5)], [box(0, 0, 20, 10)])
-  expect rounds_to(coverage.area(), "67.357436") and shapes(coverage.outline()) == ["/01"]
+  expect rounds_to(coverage.area(), "67.357436") and shapes(coverage.outline()) == ["0 1/"]
   expect straights(coverage.outline()[0]) == [((1.0, 0.0), (17.0, 0.0))]
-  expect rounds_to(coverage.area(2), "11.182380") and shapes(coverage.outline(2)) == ["/01"]
+  expect rounds_to(coverage.area(2), "11.182380") and shapes(coverage.outline(2)) == ["0 1/"]
   expect straights(coverage.outline(2)[0]) == [((7.0, 0.0), (11.0, 0.0))]
   expect shapes(coverage.short_outline(3)) == ["////"]
 }

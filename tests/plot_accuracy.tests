@@ -11,7 +11,7 @@ import ./helpers { cover_plot, is_close, labeled, plot_of, signed_area }
 
 fn expect_area(found: F64, loops: [PlotLoop], wanted: F64) {
   expect is_close(found, wanted, 1e-9) and loops.is_empty() == (wanted == 0.0)
-  signed = sum_of(loops, ring => if ring.is_hole { -ring.area } else { ring.area })
+  signed = sum_of(loops, signed_area)
   expect (signed - wanted).abs() <= 1e-9 * sum_of(loops, ring => ring.area)
 }
 

@@ -5,33 +5,11 @@ import math { sum_of, tau }
 import ../geometry/circle { Circle }
 import ../geometry/plots { Polygon, box, is_in_plot, yard }
 import ../geometry/samples { circles, crowd, rosette }
-import ./helpers { cover_moved, is_close, labeled, moved, plot_of, shapes, signed_area }
+import ./helpers {
+  area_under, cover_moved, depth_at, distance, is_close, labeled, moved, plot_of, point_on, shapes,
+  signed_area,
+}
 import ./model
-
-// Returns a point partway along a piece, or a little to its left.
-fn point_on(piece: Piece, part: F64, left: F64 = 0.0) -> Point {
-  match piece {
-    :arc(arc, direction) => {
-      angle = arc.start_angle + direction.sign * part * arc.sweep
-      radius = F64(arc.disk.radius) - direction.sign * left
-      Point { x: F64(arc.disk.x) + radius * angle.cos(), y: F64(arc.disk.y) + radius * angle.sin() }
-    }
-    :straight(start, end) => {
-      (dx, dy, aside) = (end.x - start.x, end.y - start.y, left / distance(start, end))
-      Point { x: start.x + part * dx - aside * dy, y: start.y + part * dy + aside * dx }
-    }
-  }
-}
-
-fn distance(a: Point, b: Point) -> F64 { (a.x - b.x).hypot(a.y - b.y) }
-
-// Green's theorem, from nothing but what the piece says.
-fn area_under(piece: Piece) -> F64 {
-  (start, end) = (piece.start(), piece.end())
-  :arc(arc, direction) = piece else return (start.x * end.y - start.y * end.x) / 2.0
-  shift = F64(arc.disk.x) * (end.y - start.y) - F64(arc.disk.y) * (end.x - start.x)
-  (F64(arc.disk.radius * arc.disk.radius) * direction.sign * arc.sweep + shift) / 2.0
-}
 
 fn could_be_one(piece: Piece, next: Piece) -> Bool {
   match (piece, next) {
@@ -79,12 +57,6 @@ fn expect_true_loops(loops: [PlotLoop], cells: [model.Cell], is_wanted: fn(Point
 
   expect (sum_of(loops, signed_area) - model.area(cells, 0)).abs() < 1e-9
   expect loops.count(ring => not ring.is_hole) == model.piece_count(cells, 0)
-}
-
-fn depth_at(all: [Circle], point: Point) -> Int {
-  all.count(
-    circle => distance(point, Point { x: F64(circle.x), y: F64(circle.y) }) < F64(circle.radius)
-  )
 }
 
 fn expect_true_outlines(all: [Circle], polygons: [Polygon]) {
