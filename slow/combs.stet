@@ -1,7 +1,7 @@
 // Runs the built package on the fences that take it longest, which are too slow for the gate.
 
 import disks { Polygon }
-import ../test/large_plot { check, reach, scattered, sheds }
+import ../test/large_plot { check, reach, sprinklers, sheds }
 
 // A fence of 5,000 teeth that each run right across it, leaning by `lean`.
 fn comb(lean: Int) -> Polygon {
@@ -13,6 +13,6 @@ fn comb(lean: Int) -> Polygon {
 }
 
 fn main() {
-  check("comb", scattered(100_000, 100), comb(0), sheds())
-  check("leaning comb", scattered(100_000, 100), comb(reach), sheds())
+  check("comb", sprinklers(100_000, 100), comb(0), sheds())
+  check("leaning comb", sprinklers(100_000, 100), comb(reach), sheds())
 }

@@ -3,14 +3,10 @@
 import disks { Polygon }
 import math { tau }
 import random { Rng }
-import ./support/layouts { Layout, box, expect_area, expect_count, expect_time, polar }
+import ./support/layouts { Layout, Scatter, box, expect_area, expect_count, expect_time, polar }
 
 // The plots here are about this wide.
 const width = 1_000_000
-
-fn scattered(edit rng: Rng, count: Size, radius: Int) -> List<(Int, Int, Int)> {
-  List.filled_by(count, _ => (rng.below(width), rng.below(width), radius))
-}
 
 // A square field with paths that run nearly all the way up it, and lean a little.
 fn field(edit rng: Rng, paths: Size) -> List<Polygon> {
@@ -27,7 +23,8 @@ fn field(edit rng: Rng, paths: Size) -> List<Polygon> {
 // as long together as apart. The heap is in a corner, or else over the whole field.
 fn check_heap(edit rng: Rng, is_over_all: Bool) {
   polygons = field(edit rng, 20 + rng.below(100))
-  shallow = scattered(edit rng, 40_000, 1_500 + rng.below(1_500))
+  radius = 1_500 + rng.below(1_500)
+  shallow = Scatter { count: 40_000, width, smallest: radius, largest: radius }.draw(edit rng)
   rims = 1 + rng.below(5)
   heap: List<(Int, Int, Int)> = List.filled_by(1_000 + rng.below(500), at => {
     (100, 100, at % rims + if is_over_all { 2 * width } else { 50 })
@@ -67,8 +64,9 @@ fn rows(edit rng: Rng, is_comb: Bool) -> Layout {
   (pitch, top) = (width / count, if is_comb { width - 100 } else { width })
   west: Polygon = List.filled_by(bends + 2, at => (rng.below(5 * pitch), top * at / (bends + 1)))
   path = west + west.reversed().map(((x, y)) => (x + 20, y))
+  radius = 1 + rng.below(20)
   Layout {
-    triples: scattered(edit rng, 20_000, 1 + rng.below(20)),
+    triples: Scatter { count: 20_000, width, smallest: radius, largest: radius }.draw(edit rng),
     polygons: [box(0, 0, width, width)]
       + List.filled_by(count, at => path.map(((x, y)) => (x + at * pitch, y))),
   }

@@ -2,15 +2,10 @@
 
 import disks { Disk, Radius }
 import math { pi, tau }
-import random
+import ./support/layouts { Scatter, expect_area }
 
 fn disk(index: Int, x: Int, y: Int, radius: Radius) -> Disk {
   Disk { label: "{index}", x, y, radius }
-}
-
-fn scattered(count: Size, width: Int, largest: Int) -> List<Disk> {
-  var rng = random.new(1)
-  List.filled_by(count, at => disk(at, rng.below(width), rng.below(width), 1 + rng.below(largest)))
 }
 
 // Every rim passes through the centers of its four neighbors, so most crossings are shared.
@@ -99,15 +94,11 @@ fn check_net(side: Size) {
   }
 }
 
-fn expect_area(name: Str, found: F64, wanted: F64) {
-  if not (found - wanted).abs() <= 1e-9 * wanted { panic("net: {name} is {found}, not {wanted}") }
-}
-
 fn main() {
   check_net(400)
-  check("scattered", scattered(200_000, 1_000_000, 2_500))
-  check("heaped", scattered(1_000, 1_000, 1_000))
-  check("huge", scattered(300, Int.max_value(), Int.max_value()))
+  check("scattered", Scatter { count: 200_000, width: 1_000_000, largest: 2_500 }.disks())
+  check("heaped", Scatter { count: 1_000, width: 1_000, largest: 1_000 }.disks())
+  check("huge", Scatter { count: 300, width: Int.max_value(), largest: Int.max_value() }.disks())
   check("lattice", lattice(200))
   check("chain", chain(200_000))
   check("ring", ring(200_000))

@@ -3,23 +3,18 @@
 import disks { Disk, Plot, PlotCoverage, PlotLoop, Polygon }
 import math { pi, sum_of, tau }
 import random
-import ./support/layouts { box, expect_area }
+import ./support/layouts { Scatter, box, expect_area }
 
 // The fences here reach this far from the origin, in some unit.
 pub const reach = 500_000
 
-pub fn scattered(count: Size, largest: Int, unit: Int = 1) -> List<Disk> {
-  var rng = random.new(1)
-  List.filled_by(count, at => Disk {
-    label: "{at}",
-    x: rng.below(2 * reach * unit) - reach * unit,
-    y: rng.below(2 * reach * unit) - reach * unit,
-    radius: 1 + rng.below(largest * unit),
-  })
+// Returns disks all over the square that the fences reach across.
+pub fn sprinklers(count: Size, largest: Int, unit: Int = 1) -> List<Disk> {
+  Scatter { count, low: -reach * unit, width: 2 * reach * unit, largest: largest * unit }.disks()
 }
 
 pub fn sheds(unit: Int = 1) -> List<Polygon> {
-  scattered(1_000, 5_000, unit).map(shed => {
+  sprinklers(1_000, 5_000, unit).map(shed => {
     (x, y, size) = (shed.y, shed.x, shed.radius)
     [(x, y), (x + 2 * size, y + size), (x + size, y + 3 * size), (x - size, y + 2 * size)]
   })
@@ -172,14 +167,14 @@ fn check_head_to_head() {
 fn main() {
   check_head_to_head()
   check_strips()
-  check("surveyed", scattered(100_000, 3_500), surveyed(0.02), sheds())
-  check("huge", scattered(100_000, 3_500, 1 << 42), surveyed(0.02, 1 << 42), sheds(1 << 42))
-  check("spiky", scattered(100_000, 100), surveyed(0.9), sheds())
+  check("surveyed", sprinklers(100_000, 3_500), surveyed(0.02), sheds())
+  check("huge", sprinklers(100_000, 3_500, 1 << 42), surveyed(0.02, 1 << 42), sheds(1 << 42))
+  check("spiky", sprinklers(100_000, 100), surveyed(0.9), sheds())
   check(
     "moated",
-    scattered(100_000, 100),
+    sprinklers(100_000, 100),
     box(-2 * reach, -2 * reach, 2 * reach, 2 * reach),
     moats(),
   )
-  check("heaped", scattered(300, 2 * reach), surveyed(0.02), sheds())
+  check("heaped", sprinklers(300, 2 * reach), surveyed(0.02), sheds())
 }

@@ -1,6 +1,7 @@
 // Large layouts, and a way to compare their times, for the scripts to share.
 
 import disks { Disk, Plot, PlotCoverage, PlotLoop, Polygon }
+import random { Rng }
 
 // Each disk is (x, y, radius). The first polygon is the fence.
 pub data Layout { triples: List<(Int, Int, Int)>, polygons: List<Polygon> }
@@ -16,6 +17,32 @@ pub fn polar(distance: Int, angle: F64) -> (Int, Int) {
   })
 
   (parts[0], parts[1])
+}
+
+// Labels each (x, y, radius) with its index.
+fn labeled(triples: [(Int, Int, Int)]) -> List<Disk> {
+  List.filled_by(triples.size, at => {
+    (x, y, radius) = triples[at]
+    Disk { label: "{at}", x, y, radius }
+  })
+}
+
+// Disks whose centers are spread evenly over a square from (low, low), with radii from `smallest`
+// to `largest`.
+pub data Scatter { count: Size, low: Int = 0, width: Int, smallest: Int = 1, largest: Int }
+
+pub fn Scatter.draw(self, edit rng: Rng) -> List<(Int, Int, Int)> {
+  List.filled_by(@count, _ => {
+    (x, y) = (@low + rng.below(@width), @low + rng.below(@width))
+    extra = if @largest == @smallest { 0 } else { rng.below(@largest - @smallest + 1) }
+    (x, y, @smallest + extra)
+  })
+}
+
+// Draws the same disks every time.
+pub fn Scatter.disks(self) -> List<Disk> {
+  var rng = random.new(1)
+  labeled(@draw(edit rng))
 }
 
 // Swaps x and y throughout.
@@ -40,11 +67,7 @@ pub fn Layout.turned(self, a: Int, b: Int) -> Layout {
 pub data Trial { coverage: PlotCoverage, plot_area: F64, time: Duration }
 
 pub fn Layout.cover(self) -> Trial {
-  all = List.filled_by(@triples.size, at => {
-    (x, y, radius) = @triples[at]
-    Disk { label: "{at}", x, y, radius }
-  })
-
+  all = labeled(@triples)
   start = Clock.monotonic()
   plot = Plot(@polygons[0], @polygons[1..])
   coverage = disks.cover_plot(all, plot)
