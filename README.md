@@ -116,7 +116,7 @@ Time and memory grow with the number of disks and of overlapping pairs. `cover` 
 - Ground that's very small, thin or long for its disks' size has its corners placed in big integers. A grid of 200,000 disks that only just closes its gaps takes 4 s, and a chain of 3 million takes 9 s, where 1 million take 2 s. If that isn't enough, it's all measured in big integers, at about 10 µs an arc.
 - `cover` traces every depth, and each copy of a disk adds one. So 100,000 disks of radius 5 on 961 crowded centers take 12 s and 0.9 GB, where one on each center takes 0.2 s.
 
-A fence of 10,000 corners with 1,000 small cut-outs takes 0.1 s to make a plot of, and 1.5 s to cover with 100,000 scattered disks (test/large_plot.stet). Each place where a rim crosses a side counts like an overlapping pair, however deep the cover is, and it matters little which way the plot is turned. These times are for making a plot and covering it (test/costs.stet and slow/combs.stet):
+A fence of 10,000 corners with 1,000 small cut-outs takes 0.1 s to make a plot of, and 1.5 s to cover with 100,000 scattered disks (test/large_plot.stet). Each place where a rim crosses a side counts like an overlapping pair, however deep the cover is, and it matters little which way the plot is turned. These times are for making a plot and covering it (test/costs.stet and test/large_plot.stet):
 
 | Plot | Disks | Time |
 |-|-|-|

@@ -6,14 +6,14 @@ import random
 import ./support/layouts { Scatter, box, expect_area }
 
 // The fences here reach this far from the origin, in some unit.
-pub const reach = 500_000
+const reach = 500_000
 
 // Returns disks all over the square that the fences reach across.
-pub fn sprinklers(count: Size, largest: Int, unit: Int = 1) -> List<Disk> {
+fn sprinklers(count: Size, largest: Int, unit: Int = 1) -> List<Disk> {
   Scatter { count, low: -reach * unit, width: 2 * reach * unit, largest: largest * unit }.disks()
 }
 
-pub fn sheds(unit: Int = 1) -> List<Polygon> {
+fn sheds(unit: Int = 1) -> List<Polygon> {
   sprinklers(1_000, 5_000, unit).map(shed => {
     (x, y, size) = (shed.y, shed.x, shed.radius)
     [(x, y), (x + 2 * size, y + size), (x + size, y + 3 * size), (x - size, y + 2 * size)]
@@ -40,7 +40,16 @@ fn surveyed(roughness: F64, unit: Int = 1) -> Polygon {
   })
 }
 
-pub fn check(name: Str, all: [Disk], fence: Polygon, cut_outs: [Polygon]) {
+// A fence of 5,000 teeth that each run right across it, leaning by `lean`.
+fn comb(lean: Int) -> Polygon {
+  teeth = List.filled_by(9_999, at => {
+    if at % 2 == 0 { (at * 100 - reach + lean, reach) } else { (at * 100 - reach, -reach) }
+  })
+
+  teeth + [(reach, -reach - 1), (-reach, -reach - 1)]
+}
+
+fn check(name: Str, all: [Disk], fence: Polygon, cut_outs: [Polygon]) {
   start = Clock.monotonic()
   plot = Plot(fence, cut_outs)
   plotted = Clock.monotonic()
@@ -177,4 +186,6 @@ fn main() {
     moats(),
   )
   check("heaped", sprinklers(300, 2 * reach), surveyed(0.02), sheds())
+  check("comb", sprinklers(100_000, 100), comb(0), sheds())
+  check("leaning comb", sprinklers(100_000, 100), comb(reach), sheds())
 }
