@@ -11,8 +11,8 @@ pub type Contents = single | halves(Branch, Branch)
 
 // Makes a branch with no bands. `bounds_at` returns the bounds of the shape at an index.
 pub fn Branch.new(span: Span, bounds_at: fn(Int) -> Bounds) -> Branch {
-  require span.size() > 0
-  decreases span.size()
+  require span.from < span.to
+  decreases span.to - span.from
 
   if span.size() == 1 {
     return Branch { span, bounds: bounds_at(span.from), contents: :single }

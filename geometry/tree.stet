@@ -21,7 +21,7 @@ pub fn Tree.new(shapes: [Bounds]) -> Tree {
 // Halves a span's shapes across the way that their middles are most spread out, and then does the
 // same for each half.
 fn sort_into_halves(shapes: [Bounds], edit order: [Int], span: Span) {
-  decreases span.size()
+  decreases span.to - span.from
 
   if span.size() < 2 { return }
   edit indexes = order[span.from..span.to]
