@@ -12,7 +12,7 @@ import ./geometry/corners
 import ./geometry/cycles { Cycle, Tracer }
 import ./geometry/holes
 import ./geometry/land { Land }
-import ./geometry/loss
+import ./geometry/loss { Flank }
 import ./geometry/polygon
 import ./geometry/side { Corner, Side }
 
@@ -53,7 +53,7 @@ pub type Coverage {
   // The rim of each label's disk, which is none if the disk has no radius.
   rims: Map<Text, Int?>,
   // These have an item for each depth, from 1 up.
-  dividers_by_depth: List<List<Int>>,
+  flanks: List<List<Flank>>,
   boundaries: List<List<Boundary>>,
   areas: List<F64>,
 }
@@ -108,9 +108,8 @@ fn cover_land(disks: [Disk], land: read Land?) -> Coverage fails DuplicateLabel 
   }
 
   (boundaries, measured) = trace_and_measure(arrangement, cycles.edges_by_depth(arrangement))
-  dividers_by_depth = loss.dividers_by_depth(arrangement)
-  areas = in_depth_order(measured)
-  Coverage { disks, arrangement, rims, dividers_by_depth, boundaries, areas }
+  flanks = loss.flanks_by_depth(arrangement)
+  Coverage { disks, arrangement, rims, flanks, boundaries, areas: in_depth_order(measured) }
 }
 
 // Returns the boundaries and the area of each layer.
@@ -176,7 +175,7 @@ pub fn Coverage.area(self, depth: Depth = 1) -> F64 {
 // has the label. It's exactly 0 if the other disks make up for it.
 pub fn Coverage.loss(self, label: Str, depth: Depth = 1) -> F64? {
   rim = (try @rims.get(label)) else return 0.0
-  loss.loss(@arrangement, @dividers_by_depth, rim, depth)
+  loss.loss(@arrangement, @flanks, rim, depth)
 }
 
 pub proof fn area_never_grows(coverage: Coverage, shallow: Depth, deep: Depth) {

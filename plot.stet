@@ -32,7 +32,10 @@ pub fn Plot.new(fence: Polygon, cut_outs: [Polygon] = []) -> Plot fails FaultyPo
 
   land = Land(outer, inner)
   bare = Arrangement([], land)
-  Plot { land, whole_area: area.enclosed(bare, bare.dividers.map(divider => divider.edge)).area }
+  Plot {
+    land,
+    whole_area: area.enclosed(bare, bare.border_dividers.map(divider => divider.edge)).area,
+  }
 }
 
 fn sides_of(corners: Polygon) -> List<Side>? {

@@ -16,7 +16,7 @@ import ./surd { Surd }
 import ./tree { Tree }
 
 // A circle, and the indexes of the disks that it's the rim of. Identical disks share a rim.
-// `covered` has every divider that lies in its disk, including its own.
+// `covered` has the edge of every divider that lies in its disk, including its own.
 pub data Rim { circle: Circle, disks: List<Int> = [], covered: List<Span> = [] }
 
 // A point where edges end. However many rims pass through a point, it's one vertex. Its offset is
@@ -80,22 +80,17 @@ pub type Arrangement {
   pub readonly vertices: List<Vertex> = [],
   pub readonly nodes: List<Node> = [],
   pub readonly borders: List<Border> = [],
-  // This only stores the edges that dividers and legs refer to, and its order means nothing.
+  // This stores the edges that the lists below refer to. Only those say what an edge is for.
   pub readonly edges: List<Edge> = [],
-  // These are the `border_dividers` and then the `rim_dividers`.
-  pub readonly dividers: List<Divider> = [],
-  border_divider_count: Size = 0,
+  // These go along one border after another, and around one rim after another. Their edges are
+  // added in that order too, so a span of edges can stand for a stretch of one.
+  pub readonly border_dividers: List<Divider> = [],
+  pub readonly rim_dividers: List<Divider> = [],
   // Covered ground is bounded by these and the `rim_dividers`, and short ground by just its legs.
   pub readonly covered_legs: List<Leg> = [],
   pub readonly short_legs: List<Leg> = [],
   pub readonly deepest: Int = 0,
 }
-
-// Returns the dividers of one border after another, each from its start to its end.
-fn Arrangement.border_dividers(self) -> [Divider] { @dividers[..@border_divider_count] }
-
-// Returns the dividers of one rim after another, each in order of angle.
-pub fn Arrangement.rim_dividers(self) -> [Divider] { @dividers[@border_divider_count..] }
 
 fn Arrangement.add_edge(edit self, edge: Edge) -> Int {
   @edges.push(edge)
@@ -129,9 +124,14 @@ pub fn Arrangement.new(circles: [Circle], land: read Land? = none) -> Arrangemen
     arrangement.add_dividers(rim, marks, stops, depth, starts_on_land[rim])
   }
 
-  arrangement.deepest = arrangement.dividers.max_by(one => one.inner_depth)?.inner_depth else 0
+  arrangement.deepest =
+    max(deepest_of(arrangement.border_dividers), deepest_of(arrangement.rim_dividers))
   if land is not none { arrangement.add_legs() }
   arrangement
+}
+
+fn deepest_of(dividers: [Divider]) -> Int {
+  dividers.max_by(divider => divider.inner_depth)?.inner_depth else 0
 }
 
 // A circle with no radius covers no ground, so it has no rim.
@@ -384,9 +384,9 @@ fn Arrangement.tell_larger_rims(
   }
 }
 
-// Tells each disk which of the rim's dividers, which are about to be added, lie in it. Returns how
-// many other disks cover the place where a walk around the rim starts. `entered_at` keeps the
-// divider at which each disk was last entered, by this rim or an earlier one.
+// Tells each disk which of the rim's edges, which are about to be added, lie in it. Returns how
+// many other disks cover the place where a walk around the rim starts. `entered_at` keeps the edge
+// at which each disk was last entered, by this rim or an earlier one.
 fn Arrangement.note_covers(
   edit self,
   rim: Int,
@@ -395,21 +395,21 @@ fn Arrangement.note_covers(
   containers: [Int],
   edit entered_at: [Int],
 ) -> Int {
-  whole = Span { from: @dividers.size, to: @dividers.size + stops.size }
+  whole = Span { from: @edges.size, to: @edges.size + stops.size }
   @rims[rim].covered.push(whole)
   for other in containers { @rims[other].covered.push(whole) }
 
   var around_start = List<Int>()
   for at, stop in stops {
-    divider = whole.from + at
+    edge = whole.from + at
     for mark in marks[stop.marks.from..stop.marks.to] {
       :rim(other) = mark.other else continue
-      if mark.contact == :enters { entered_at[other] = divider }
+      if mark.contact == :enters { entered_at[other] = edge }
       if mark.contact != :leaves { continue }
 
       // If the walk leaves a disk that it hasn't entered, it started in that disk.
       if entered_at[other] < whole.from { around_start.push(other) }
-      @rims[other].covered.push(Span { from: max(entered_at[other], whole.from), to: divider })
+      @rims[other].covered.push(Span { from: max(entered_at[other], whole.from), to: edge })
     }
   }
 
@@ -449,7 +449,7 @@ fn Arrangement.add_dividers(
       end_angle: if is_last { next.angle + tau } else { next.angle },
     })
 
-    @dividers.push(Divider {
+    @rim_dividers.push(Divider {
       edge,
       outer_depth: if on_land == 1 { depth } else { 0 },
       inner_depth: if on_land == 1 { depth + @rims[rim].disks.size } else { 0 },

@@ -5,7 +5,7 @@ import ./plots { Polygon, box, is_in_plot, land_of, yard }
 import ./samples { awkward, circles, crowd, rosette }
 
 fn depths(triples: [(Int, Int, Int)]) -> List<(Int, Int)> {
-  Arrangement(circles(triples)).dividers.map(one => (one.outer_depth, one.inner_depth))
+  Arrangement(circles(triples)).rim_dividers.map(one => (one.outer_depth, one.inner_depth))
 }
 
 test "each divider of a rim knows how deep it lies" {
@@ -41,8 +41,8 @@ fn expect_sound(all: [Circle]) {
     arrangement.vertices.size,
     at => center(arrangement.anchor(at)) + arrangement.vertices[at].offset,
   )
-  expect arrangement.dividers.size == arrangement.edges.size
-  for divider in arrangement.dividers {
+  expect arrangement.rim_dividers.size == arrangement.edges.size
+  for divider in arrangement.rim_dividers {
     edge = arrangement.edges[divider.edge]
     circle = arrangement.rims[rim_of(edge)].circle
     expect edge.end_angle - edge.start_angle > 1e-9
@@ -77,7 +77,7 @@ fn expect_true_order(all: [Circle]) {
 
     if wanted.is_empty() { wanted.push(fine.of(0)) }
     wanted.sort_with((a, b) => a.compare(b) < 0)
-    edges = arrangement.dividers
+    edges = arrangement.rim_dividers
       .map(divider => arrangement.edges[divider.edge])
       .filter(edge => rim_of(edge) == index)
     expect edges.size == wanted.size
@@ -141,12 +141,12 @@ fn depth_at(polygons: [Polygon], all: [Circle], point: Vector) -> Int {
 
 fn expect_sound_on(polygons: [Polygon], all: [Circle]) {
   arrangement = Arrangement(all, land_of(polygons))
-  for index, divider in arrangement.dividers {
+  for divider in arrangement.border_dividers + arrangement.rim_dividers {
     (middle, inward) = middle_of(arrangement, arrangement.edges[divider.edge])
     expect depth_at(polygons, all, middle - inward) == divider.outer_depth
     expect depth_at(polygons, all, middle + inward) == divider.inner_depth
     for rim in arrangement.rims {
-      expect rim.covered.count(span => span.from <= index < span.to)
+      expect rim.covered.count(span => span.from <= divider.edge < span.to)
         == Int(is_covered(rim.circle, middle + inward))
     }
   }
@@ -182,8 +182,9 @@ test "each layer follows every border in legs that end just where something meet
 ) {
   arrangement = Arrangement(crowd(seed), land_of(yard(seed)))
   (edges, node_count) = (arrangement.edges, arrangement.nodes.size)
-  straight = arrangement.dividers.filter(one => edges[one.edge].course is :straight(_))
-  arcs = arrangement.dividers.filter(one => edges[one.edge].course is not :straight(_))
+  (straight, arcs) = (arrangement.border_dividers, arrangement.rim_dividers)
+  expect straight.all(one => edges[one.edge].course is :straight(_))
+  expect arcs.all(one => edges[one.edge].course is :counterclockwise(_))
   for layer in 0..=arrangement.deepest {
     met = Set.of(arcs
       .filter(arc => arc.outer_depth <= layer < arc.inner_depth)

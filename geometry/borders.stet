@@ -21,8 +21,6 @@ fn Arrangement.add_borders(edit self, land: Land, edit marks_by_rim: [List<Mark>
     within = bounds_of(@anchor(border.from)).union(bounds_of(@anchor(border.to)))
     @add_border(index, tree.along(border.side, within), edit marks_by_rim)
   }
-
-  @border_divider_count = @dividers.size
 }
 
 // No side reaches beyond the Ints, so the rest of a disk can be left out.
@@ -42,7 +40,7 @@ fn bounds_of(circle: Circle) -> Bounds {
 fn Arrangement.add_border(edit self, border: Int, near: [Int], edit marks_by_rim: [List<Mark>]) {
   side = @borders[border].side
   (posts, around_start, around_end) = @posts_on(@borders[border], near)
-  for rim in around_start { @rims[rim].start_covering(@dividers.size) }
+  for rim in around_start { @rims[rim].start_covering(@edges.size) }
 
   // An edge's angles are those at which a counterclockwise rim would head the same way.
   angle = F64(-side.step().x).atan2(F64(side.step().y))
@@ -58,27 +56,27 @@ fn Arrangement.add_border(edit self, border: Int, near: [Int], edit marks_by_rim
         end_angle: angle,
       }
 
-      @dividers.push(Divider { edge: @add_edge(edge), outer_depth: 0, inner_depth: depth })
+      @border_dividers.push(Divider { edge: @add_edge(edge), outer_depth: 0, inner_depth: depth })
     }
 
     for post in together {
       :rim(rim, contact) = post.landmark else continue
       marks_by_rim[rim].push(@mark(rim, :border(border), contact, vertex))
       depth += contact.side * @rims[rim].disks.size
-      if contact == :leaves { @rims[rim].start_covering(@dividers.size) }
-      if contact == :enters { @rims[rim].stop_covering(@dividers.size) }
+      if contact == :leaves { @rims[rim].start_covering(@edges.size) }
+      if contact == :enters { @rims[rim].stop_covering(@edges.size) }
     }
   }
 
-  for rim in around_end { @rims[rim].stop_covering(@dividers.size) }
+  for rim in around_end { @rims[rim].stop_covering(@edges.size) }
 }
 
 // A disk that covers one border after another keeps one span for them all.
-fn Rim.start_covering(edit self, divider: Int) {
-  if @covered.last()?.to != divider { @covered.push(Span { from: divider, to: divider }) }
+fn Rim.start_covering(edit self, edge: Int) {
+  if @covered.last()?.to != edge { @covered.push(Span { from: edge, to: edge }) }
 }
 
-fn Rim.stop_covering(edit self, divider: Int) { @covered[@covered.size - 1].to = divider }
+fn Rim.stop_covering(edit self, edge: Int) { @covered[@covered.size - 1].to = edge }
 
 // Returns the posts from one end of a border to the other, and the rims whose disks cover its line
 // just before it starts and just after it ends.

@@ -13,6 +13,7 @@ pub fn map_pieces<T: Owned>(
 ) -> List<T> {
   edges = from_corner(arrangement, cycle)
   var pieces = List<T>(), start = 0
+  pieces.reserve(edges.size)
   for end in 1..=edges.size {
     if end < edges.size and goes_on(arrangement, edges[end - 1], edges[end]) { continue }
     pieces.push(piece_of(edges[start..end]))

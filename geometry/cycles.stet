@@ -13,7 +13,7 @@ pub type Cycle = List<Int>
 pub fn edges_by_depth(arrangement: Arrangement) -> List<List<Int>> {
   var layers = List.filled(arrangement.deepest, List<Int>())
   for leg in arrangement.covered_legs { add_to(edit layers, leg.layers, leg.edge) }
-  for arc in arrangement.rim_dividers() { add_to(edit layers, arc.layers(), arc.edge) }
+  for arc in arrangement.rim_dividers { add_to(edit layers, arc.layers(), arc.edge) }
   layers
 }
 

@@ -39,7 +39,7 @@ fn turn_along(arrangement: Arrangement, edge: Edge, watcher: fine.Point) -> Inte
 fn vertices_on(arrangement: Arrangement, edge: Edge) -> List<Int> {
   if edge.course is not :straight(_) { return [edge.from] }
   var found: List<Int> = [edge.from]
-  for divider in arrangement.dividers {
+  for divider in arrangement.border_dividers {
     part = arrangement.edges[divider.edge]
     if part.course == edge.course and found.last() == part.from and part.to != edge.to {
       found.push(part.to)

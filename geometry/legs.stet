@@ -21,12 +21,12 @@ fn Arrangement.add_straight_legs(edit self) {
 
   // This has the first divider of the leg that each layer is on.
   var firsts = List.filled(@deepest + 1, 0)
-  for at in 0..@border_dividers().size {
-    last = @border_dividers()[at]
+  for at in 0..@border_dividers.size {
+    last = @border_dividers[at]
     span = stopping[@edges[last.edge].to] else panic("a border's dividers end on it")
     var from = span.from
     for alike in firsts[span.from..span.to].chunks_by(first => first) {
-      @add_straight_leg(@border_dividers()[alike[0]], last, Span { from, to: from + alike.size })
+      @add_straight_leg(@border_dividers[alike[0]], last, Span { from, to: from + alike.size })
       from += alike.size
     }
 
@@ -38,7 +38,7 @@ fn Arrangement.add_straight_legs(edit self) {
 fn Arrangement.layers_stopping(self) -> List<Span?> {
   // Every layer stops at a node. Anywhere else on a border, it takes an arc to stop one.
   var spans: List<Span?> = List.filled(@vertices.size, none)
-  for divider in @border_dividers() {
+  for divider in @border_dividers {
     end = @edges[divider.edge].to
     spans[end] = if @vertices[end].place is :node(_) {
       Span { from: 0, to: @deepest + 1 }
@@ -47,7 +47,7 @@ fn Arrangement.layers_stopping(self) -> List<Span?> {
     }
   }
 
-  for arc in @rim_dividers() {
+  for arc in @rim_dividers {
     if arc.inner_depth == 0 { continue }
     for end in [@edges[arc.edge].from, @edges[arc.edge].to] {
       if edit spans[end] is some(span) {
@@ -76,8 +76,8 @@ fn Arrangement.add_straight_leg(edit self, first: Divider, last: Divider, layers
 }
 
 fn Arrangement.add_clockwise_legs(edit self) {
-  for at in 0..@rim_dividers().size {
-    arc = @rim_dividers()[at]
+  for at in 0..@rim_dividers.size {
+    arc = @rim_dividers[at]
     if arc.inner_depth == 0 { continue }
     @short_legs.push(Leg { edge: @add_edge(@edges[arc.edge].reversed()), layers: arc.layers() })
   }

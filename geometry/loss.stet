@@ -2,35 +2,49 @@
 // covered by exactly that many disks, and it's measured directly so that no large areas cancel.
 
 import ./area
-import ./arrangement { Arrangement }
+import ./arrangement { Arrangement, Divider }
 import ./span { Span }
 
-// Returns, for each depth from 1 up, the indexes of the dividers that have ground of just that
-// depth beside them. Each list is in order.
-pub fn dividers_by_depth(arrangement: Arrangement) -> List<List<Int>> {
-  var by_depth = List.filled(arrangement.deepest, List<Int>())
-  for index, divider in arrangement.dividers {
-    if divider.inner_depth > 0 { by_depth[divider.inner_depth - 1].push(index) }
-    if divider.outer_depth > 0 { by_depth[divider.outer_depth - 1].push(index) }
-  }
+// An edge, and which side of it some ground is on. They're packed into one Int, since searching and
+// reading these is most of what a small disk's loss costs.
+pub type Flank { packed: Int }
 
-  by_depth
+fn Flank.new(edge: Int, is_inside: Bool) -> Flank { Flank { packed: 2 * edge + Int(is_inside) } }
+
+fn Flank.edge(self) -> Int { @packed >> 1 }
+
+fn Flank.is_inside(self) -> Bool { @packed & 1 == 1 }
+
+// Returns, for each depth from 1 up, the dividers' flanks that have ground of just that depth. Each
+// list is in order of edge.
+pub fn flanks_by_depth(arrangement: Arrangement) -> List<List<Flank>> {
+  var flanks = List.filled(arrangement.deepest, List<Flank>())
+  for divider in arrangement.border_dividers { add_flanks(edit flanks, divider) }
+  for divider in arrangement.rim_dividers { add_flanks(edit flanks, divider) }
+  flanks
 }
 
-// `by_depth` is what `dividers_by_depth` returns.
-pub fn loss(arrangement: Arrangement, by_depth: [List<Int>], rim: Int, depth: Int) -> F64 {
-  if depth > by_depth.size { return 0.0 }
+fn add_flanks(edit flanks: [List<Flank>], divider: Divider) {
+  (inner, outer) = (divider.inner_depth, divider.outer_depth)
+  if inner > 0 { flanks[inner - 1].push(Flank(divider.edge, is_inside: true)) }
+  if outer > 0 {
+    flanks[outer - 1].push(Flank(divider.edge, is_inside: false))
+  }
+}
 
-  // The ground lies on the left of the dividers that have this depth inside them, and on the right
-  // of those that have it outside them. What's outside the disk's own rim isn't in the disk.
+// `flanks` is what `flanks_by_depth` returns.
+pub fn loss(arrangement: Arrangement, flanks: [List<Flank>], rim: Int, depth: Int) -> F64 {
+  if depth > flanks.size { return 0.0 }
+
+  // The ground lies on the left of the edges that have this depth inside them, and on the right of
+  // those that have it outside them. What's outside the disk's own rim isn't in the disk.
   var forward = List<Int>(), backward = List<Int>()
   for span in arrangement.rims[rim].covered {
-    for index in part_within(by_depth[depth - 1], span) {
-      divider = arrangement.dividers[index]
-      if divider.inner_depth == depth {
-        forward.push(divider.edge)
-      } else if arrangement.edges[divider.edge].course != :counterclockwise(rim) {
-        backward.push(divider.edge)
+    for flank in part_within(flanks[depth - 1], span) {
+      if flank.is_inside() {
+        forward.push(flank.edge())
+      } else if arrangement.edges[flank.edge()].course != :counterclockwise(rim) {
+        backward.push(flank.edge())
       }
     }
   }
@@ -38,7 +52,7 @@ pub fn loss(arrangement: Arrangement, by_depth: [List<Int>], rim: Int, depth: In
   area.enclosed(arrangement, forward, backward).area
 }
 
-fn part_within(indexes: [Int], span: Span) -> [Int] {
-  rest = indexes[indexes.partition_point(index => index < span.from)..]
-  rest[..rest.find_where(index => index >= span.to) else rest.size]
+fn part_within(flanks: [Flank], edges: Span) -> [Flank] {
+  rest = flanks[flanks.partition_point(flank => flank.edge() < edges.from)..]
+  rest[..rest.find_where(flank => flank.edge() >= edges.to) else rest.size]
 }

@@ -53,18 +53,20 @@ pub fn Tree.of_sides(sides: [Side]) -> Tree {
 // may leave out those that the side doesn't meet.
 pub fn Tree.along(self, side: Side, within: Bounds) -> List<Int> {
   var found = List<Int>()
-  if @root is some(root) { @search(root, side, within, edit found) }
+  if @root is some(root) { search(root, side, within, edit found) }
+  for edit shape in found { shape = @order[shape] }
   found
 }
 
-fn Tree.search(self, branch: Branch, side: Side, within: Bounds, edit found: List<Int>) {
+// Adds the places in `order` of the shapes that `along` returns.
+fn search(branch: Branch, side: Side, within: Bounds, edit found: List<Int>) {
   if not branch.bounds.overlaps(within) or not branch.bounds.reaches_line(side) { return }
   if branch.band is some(around) and around.misses(side) { return }
   match branch.contents {
-    :single => found.push(@order[branch.span.from])
+    :single => found.push(branch.span.from)
     :halves(first, second) => {
-      @search(first, side, within, edit found)
-      @search(second, side, within, edit found)
+      search(first, side, within, edit found)
+      search(second, side, within, edit found)
     }
   }
 }
