@@ -96,9 +96,9 @@ fn check_net(side: Size) {
 
 fn main() {
   check_net(400)
-  check("scattered", Scatter { count: 200_000, width: 1_000_000, largest: 2_500 }.disks())
-  check("heaped", Scatter { count: 1_000, width: 1_000, largest: 1_000 }.disks())
-  check("huge", Scatter { count: 300, width: Int.max_value(), largest: Int.max_value() }.disks())
+  check("scattered", Scatter { count: 200_000, width: 1_000_000, largest: 2_500 }.to_disks())
+  check("heaped", Scatter { count: 1_000, width: 1_000, largest: 1_000 }.to_disks())
+  check("huge", Scatter { count: 300, width: Int.max_value(), largest: Int.max_value() }.to_disks())
   check("lattice", lattice(200))
   check("chain", chain(200_000))
   check("ring", ring(200_000))

@@ -10,7 +10,7 @@ const reach = 500_000
 
 // Returns disks all over the square that the fences reach across.
 fn sprinklers(count: Size, largest: Int, unit: Int = 1) -> List<Disk> {
-  Scatter { count, low: -reach * unit, width: 2 * reach * unit, largest: largest * unit }.disks()
+  Scatter { count, low: -reach * unit, width: 2 * reach * unit, largest: largest * unit }.to_disks()
 }
 
 fn sheds(unit: Int = 1) -> List<Polygon> {

@@ -40,7 +40,7 @@ pub fn Scatter.draw(self, edit rng: Rng) -> List<(Int, Int, Int)> {
 }
 
 // Draws the same disks every time.
-pub fn Scatter.disks(self) -> List<Disk> {
+pub fn Scatter.to_disks(self) -> List<Disk> {
   var rng = random.new(1)
   labeled(@draw(edit rng))
 }
