@@ -1,8 +1,9 @@
 import disks { Coverage }
 import math { pi }
 import ../geometry/circle { Circle }
+import ../geometry/plots { box }
 import ../geometry/samples { crowd, rosette }
-import ./helpers { cover, is_close, labeled }
+import ./helpers { cover, cover_plot, is_close, labeled, rounds_to }
 import ./model
 
 fn loss(coverage: Coverage, disk: Int, depth: Int = 1) -> F64 {
@@ -42,6 +43,46 @@ test "a thin ring or crescent isn't lost in the size of its disk" {
     1e-9,
   )
   expect is_close(loss(cover([(0, 0, radius), (1, 0, radius)]), 0), 2.0 * F64(radius), 1e-9)
+}
+
+test "copies that another disk crosses" {
+  coverage = cover([(0, 0, 13), (0, 0, 13), (10, 0, 13)])
+  either = each("0", "1")
+  expect coverage.loss(either) == 0.0 and rounds_to(coverage.loss("2"), "253.439398")
+  expect rounds_to(coverage.loss(either, 2), "253.439398") and coverage.loss("2", 2) == 0.0
+  for label in [either, "2"] { expect rounds_to(coverage.loss(label, 3), "277.489760") }
+}
+
+test "three nested disks" {
+  coverage = cover([(0, 0, 10), (1, 0, 5), (2, 0, 2)])
+  expect rounds_to(coverage.loss("0"), "235.619449")
+  expect coverage.loss("1") == 0.0 and coverage.loss("2") == 0.0
+  for label in ["0", "1"] { expect rounds_to(coverage.loss(label, 2), "65.973446") }
+  expect coverage.loss("2", 2) == 0.0
+  for label in ["0", "1", "2"] {
+    expect rounds_to(coverage.loss(label, 3), "12.566371") and coverage.loss(label, 4) == 0.0
+  }
+}
+
+test "a small disk on a shared rim" {
+  coverage = cover([(0, 0, 1_000_000), (0, 0, 1_000_000), (1_000_000, 0, 500)])
+  expect loss(coverage, 0) == 0.0 and loss(coverage, 1) == 0.0
+  expect loss(coverage, 2).to_fixed(2) == "392740.75"
+  for disk in 0..3 { expect loss(coverage, disk, 3).to_fixed(2) == "392657.42" }
+}
+
+test "a cut-out under two disks" {
+  coverage = cover_plot([(0, 0, 5), (0, 0, 3)], [box(-10, -10, 10, 10), box(-1, -1, 1, 1)])
+  expect rounds_to(coverage.loss("0"), "50.265482") and coverage.loss("1") == 0.0
+  for label in ["0", "1"] { expect rounds_to(coverage.loss(label, 2), "24.274334") }
+}
+
+test "a row along the fence" {
+  coverage = cover_plot([(5, 0, 5), (13, 0, 5), (21, 0, 5)], [box(0, 0, 26, 10)])
+  end = each("0", "2")
+  expect rounds_to(coverage.loss(end), "35.182380") and rounds_to(coverage.loss("1"), "31.094853")
+  expect rounds_to(coverage.loss(end, 2), "4.087528")
+  expect rounds_to(coverage.loss("1", 2), "8.175055")
 }
 
 fn expect_true_losses(all: [Circle], disk: Int) {
