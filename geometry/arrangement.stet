@@ -16,7 +16,8 @@ import ./surd { Surd }
 import ./tree { Tree }
 
 // A circle, and the indexes of the disks that it's the rim of. Identical disks share a rim.
-// `covered` has the edge of every divider that lies in its disk, including its own.
+// `covered` has the edge of every divider that lies in its disk, including its own. Its spans are
+// in order, and don't overlap.
 pub data Rim { circle: Circle, disks: List<Int> = [], covered: List<Span> = [] }
 
 // A point where edges end. However many rims pass through a point, it's one vertex. Its offset is

@@ -35,8 +35,15 @@ fn point_at(circle: Circle, angle: F64) -> Vector {
 
 fn center(circle: Circle) -> Vector { Vector { x: F64(circle.x), y: F64(circle.y) } }
 
+fn expect_spans_in_order(arrangement: Arrangement) {
+  for rim in arrangement.rims {
+    expect rim.covered.flat_map(span => [span.from, span.to]).is_sorted()
+  }
+}
+
 fn expect_sound(all: [Circle]) {
   arrangement = Arrangement(all)
+  expect_spans_in_order(arrangement)
   places = List.filled_by(
     arrangement.vertices.size,
     at => center(arrangement.anchor(at)) + arrangement.vertices[at].offset,
@@ -141,6 +148,7 @@ fn depth_at(polygons: [Polygon], all: [Circle], point: Vector) -> Int {
 
 fn expect_sound_on(polygons: [Polygon], all: [Circle]) {
   arrangement = Arrangement(all, land_of(polygons))
+  expect_spans_in_order(arrangement)
   for divider in arrangement.border_dividers + arrangement.rim_dividers {
     (middle, inward) = middle_of(arrangement, arrangement.edges[divider.edge])
     expect depth_at(polygons, all, middle - inward) == divider.outer_depth

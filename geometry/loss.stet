@@ -15,6 +15,9 @@ fn Flank.edge(self) -> Int { @packed >> 1 }
 
 fn Flank.is_inside(self) -> Bool { @packed & 1 == 1 }
 
+// This leaves the flank packed, since unpacking it would hold up every step of a binary search.
+fn Flank.is_before(self, edge: Int) -> Bool { @packed < 2 * edge }
+
 // Returns, for each depth from 1 up, the dividers' flanks that have ground of just that depth. Each
 // list is in order of edge.
 pub fn flanks_by_depth(arrangement: Arrangement) -> List<List<Flank>> {
@@ -39,20 +42,30 @@ pub fn loss(arrangement: Arrangement, flanks: [List<Flank>], rim: Int, depth: In
   // The ground lies on the left of the edges that have this depth inside them, and on the right of
   // those that have it outside them. What's outside the disk's own rim isn't in the disk.
   var forward = List<Int>(), backward = List<Int>()
-  for span in arrangement.rims[rim].covered {
-    for flank in part_within(flanks[depth - 1], span) {
-      if flank.is_inside() {
-        forward.push(flank.edge())
-      } else if arrangement.edges[flank.edge()].course != :counterclockwise(rim) {
-        backward.push(flank.edge())
-      }
+  visit_within(flanks[depth - 1], arrangement.rims[rim].covered, flank => {
+    if flank.is_inside() {
+      forward.push(flank.edge())
+    } else if arrangement.edges[flank.edge()].course != :counterclockwise(rim) {
+      backward.push(flank.edge())
     }
-  }
+  })
 
   area.enclosed(arrangement, forward, backward).area
 }
 
-fn part_within(flanks: [Flank], edges: Span) -> [Flank] {
-  rest = flanks[flanks.partition_point(flank => flank.edge() < edges.from)..]
-  rest[..rest.find_where(flank => flank.edge() >= edges.to) else rest.size]
+// Visits each flank whose edge is in one of the spans. Both lists are in order, and the spans don't
+// overlap, so a search is only needed where some flank lies between one span and the next.
+fn visit_within(flanks: [Flank], spans: [Span], visit: fn(Flank)) {
+  var next = 0
+  for span in spans {
+    if next == flanks.size { return }
+    if flanks[next].is_before(span.from) {
+      next = flanks.partition_point(flank => flank.is_before(span.from))
+    }
+
+    while next < flanks.size and flanks[next].is_before(span.to) {
+      visit(flanks[next])
+      next += 1
+    }
+  }
 }
