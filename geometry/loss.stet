@@ -40,16 +40,20 @@ pub fn loss(arrangement: Arrangement, flanks: [List<Flank>], rim: Int, depth: In
   if depth > flanks.size { return 0.0 }
 
   // The ground lies on the left of the edges that have this depth inside them, and on the right of
-  // those that have it outside them. What's outside the disk's own rim isn't in the disk.
+  // those that have it outside them.
   var forward = List<Int>(), backward = List<Int>()
   visit_within(flanks[depth - 1], arrangement.rims[rim].covered, flank => {
     if flank.is_inside() {
+      arrangement.edges.prefetch(flank.edge())  // Or measuring would wait for each edge in turn.
       forward.push(flank.edge())
-    } else if arrangement.edges[flank.edge()].course != :counterclockwise(rim) {
+    } else {
       backward.push(flank.edge())
     }
   })
 
+  // What's outside the disk's own rim isn't in the disk. This has a pass of its own so that the
+  // backward edges load from memory together, and don't hold up the search.
+  backward.retain(edge => arrangement.edges[edge].course != :counterclockwise(rim))
   area.enclosed(arrangement, forward, backward).area
 }
 
