@@ -177,10 +177,15 @@ fn anchor_radius(arrangement: Arrangement, vertex: Int) -> F64 {
 }
 
 // Returns the vector from one vertex to another.
-fn between(arrangement: Arrangement, from: Int, to: Int) -> Vector {
+inline fn between(arrangement: Arrangement, from: Int, to: Int) -> Vector {
   step = arrangement.anchor(from).center().to(arrangement.anchor(to).center())
-  Vector { x: F64(step.x), y: F64(step.y) }
+  Vector { x: to_float(step.x), y: to_float(step.y) }
     + (arrangement.vertices[to].offset - arrangement.vertices[from].offset)
+}
+
+// This is the same as F64(n). Nearly every step fits in an Int, which is much quicker to convert.
+fn to_float(n: i128) -> F64 {
+  if Int.of(n) is some(small) { F64(small) } else { F64(n) }
 }
 
 // Returns the angle that an edge of a rim turns through, which an `Arc` calls its sweep.

@@ -100,6 +100,16 @@ test "what's rounded away from a sum is kept, whichever term is larger" {
   expect split_sum(1e20, 3.0) == (1e20, 3.0) and split_sum(-3.0, 1e20) == (1e20, -3.0)
 }
 
+test "a step becomes the same float whether or not it fits in an Int" (from: Int, to: Int) {
+  step = i128(to) - from
+  expect to_float(step).bits() == F64(step).bits()
+}
+
+test "that holds for ties, and at the ends of the Ints" {
+  step = i128(each(0, 1 << 53, 1 << 54, Int.max_value())) * each(1, -1) + each(-3..=3)
+  expect to_float(step).bits() == F64(step).bits()
+}
+
 test "rounding doesn't build up along a long boundary" {
   arrangement = Arrangement(circles(List.filled_by(3_000, at => (6 * at, 0, 5))))
   boundary = edges_by_depth(arrangement)[0]
